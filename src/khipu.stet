@@ -1,0 +1,128 @@
+// The record of a khipu: its cords, and what the researcher saw on each. Nothing here turns knots
+// into numbers.
+
+pub type Turns = Int where it >= 2
+pub type Knot = single | long(Turns) | figure_eight
+
+// The knots at one position on a cord, from the top down. An empty position can be doubted too.
+pub data Cluster { knots: List<Knot> = [], is_doubtful: Bool = false }
+
+// What the researcher saw on one cord.
+pub data Observation {
+  color: Text = "",
+  // One for each position, starting with the position that is farthest from the main cord.
+  clusters: List<Cluster> = [],
+  is_broken: Bool = false,
+  is_unreadable: Bool = false,
+  is_doubtful: Bool = false,
+  note: Text = "",
+}
+
+// A pendant has depth 0, its subsidiaries have depth 1, and so on.
+pub data Cord { depth: Size, observed: Observation = Observation {} }
+
+// `cords` runs from left to right, and each cord is followed by all that hang from it. They're
+// frozen so that the versions which are kept for undo can share them.
+pub type Khipu {
+  pub title: Text = "",
+  pub is_invented: Bool = false,
+  pub main_cord_color: Text = "",
+  pub note: Text = "",
+  pub readonly cords: List<Frozen<Cord>> = [],
+}
+  // Every subsidiary has a cord to hang from.
+  claim every at in 0..@cords.size {
+    @cords[at].depth == 0 or (at > 0 and @cords[at].depth - 1 <= @cords[at - 1].depth)
+  }
+
+// Where a new cord goes, in relation to one that is already there.
+pub type Placement = before | after | below
+
+pub fn Khipu.new() -> Khipu { Khipu {} }
+
+// Returns the index just past the last of this cord's subsidiaries, at any depth.
+pub fn Khipu.branch_end(self, at: Size) -> Size {
+  require at < @cords.size
+  claim at < result <= @cords.size
+  claim every inner in at + 1..result { @cords[inner].depth > @cords[at].depth }
+  claim result == @cords.size or @cords[result].depth <= @cords[at].depth
+
+  var end = at + 1
+  while end < @cords.size and @cords[end].depth > @cords[at].depth { end += 1 }
+  end
+}
+
+// Adds a bare pendant at the right end of the main cord, and returns its index.
+pub fn Khipu.add_pendant(edit self) -> Size {
+  @cords.push(Frozen.of(Cord { depth: 0 }))
+  @cords.size - 1
+}
+
+// Adds a bare neighbor or subsidiary of the cord `at`, and returns its index.
+pub fn Khipu.add_cord(edit self, placement: Placement, at: Size) -> Size {
+  require at < @cords.size
+  claim result < @cords.size and @cords.without(result) == old @cords
+
+  index = if placement is :before { at } else { @branch_end(at) }
+  depth = if placement is :below { @cords[at].depth + 1 } else { @cords[at].depth }
+  @cords.insert(index, Frozen.of(Cord { depth }))
+  index
+}
+
+// Removes a cord, and all that hang from it.
+pub fn Khipu.remove_cord(edit self, at: Size) {
+  require at < @cords.size
+
+  @cords.remove_range(at, @branch_end(at))
+}
+
+pub fn Khipu.observe(edit self, at: Size, take observed: Observation) {
+  require at < @cords.size
+
+  @cords[at] = Frozen.of(Cord { ..@cords[at].value, observed })
+}
+
+// Returns the pendant that the cord `at` hangs from, or is.
+pub fn Khipu.pendant_of(self, at: Size) -> Size {
+  require at < @cords.size
+
+  @cords[..at + 1].find_last_where(cord => cord.depth == 0) else panic("the first is a pendant")
+}
+
+// Names each cord as khipu catalogs do: P2 is the second pendant, and P2s1 its first subsidiary.
+pub fn Khipu.labels(self) -> List<Text> {
+  var labels = List<Text>(), path = List<Int>()
+  for cord in @cords {
+    path.truncate(cord.depth + 1)
+    if path.size == cord.depth { path.push(1) } else { path[cord.depth] += 1 }
+    labels.push("P" + path.map(number => "{number}").join("s"))
+  }
+
+  labels
+}
+
+pub fn Observation.cluster_at(self, position: Size) -> Cluster {
+  @clusters.get(position) else Cluster {}
+}
+
+pub fn Observation.change_cluster(edit self, position: Size, change: fn(edit Cluster)) {
+  @clusters.grow_to(position + 1, Cluster {})
+  change(edit @clusters[position])
+  @drop_unused_positions()
+}
+
+// Opens an empty position, by moving this cluster and those above it toward the main cord.
+pub fn Observation.insert_position(edit self, position: Size) {
+  if position < @clusters.size { @clusters.insert(position, Cluster {}) }
+}
+
+// Removes a position and its knots, and moves the clusters above it down.
+pub fn Observation.remove_position(edit self, position: Size) {
+  if position < @clusters.size { _ = @clusters.remove(position) }
+  @drop_unused_positions()
+}
+
+// The bare cord above the top cluster isn't stored, so untying a knot exactly undoes tying it.
+fn Observation.drop_unused_positions(edit self) {
+  while @clusters.last() is some(top) and top == Cluster {} { _ = @clusters.pop() }
+}

@@ -1,0 +1,58 @@
+// Makes P1, P1s1, P1s1s1, P1s2 and P2, and writes each one's label in its note.
+fn branching() -> Khipu {
+  var khipu = Khipu.new()
+  first = khipu.add_pendant()
+  _ = khipu.add_cord(:below, khipu.add_cord(:below, first))
+  _ = khipu.add_cord(:below, first)
+  _ = khipu.add_cord(:after, first)
+  for at, label in khipu.labels() { khipu.observe(at, Observation { note: label }) }
+  khipu
+}
+
+fn notes(khipu: Khipu) -> List<Text> { khipu.cords.map(cord => copy cord.observed.note) }
+
+test "cords are labeled by where they hang" {
+  khipu = branching()
+  expect khipu.labels() == ["P1", "P1s1", "P1s1s1", "P1s2", "P2"]
+  expect khipu.pendant_of(2) == 0 and khipu.pendant_of(4) == 4
+}
+
+test "a new neighbor takes no subsidiaries from the cord beside it" {
+  var khipu = branching()
+  expect khipu.add_cord(:after, 1) == 3 and khipu.add_cord(:before, 0) == 0
+  expect khipu.labels() == ["P1", "P2", "P2s1", "P2s1s1", "P2s2", "P2s3", "P3"]
+  expect notes(khipu) == ["", "P1", "P1s1", "P1s1s1", "", "P1s2", "P2"]
+}
+
+test "a cord is removed with its subsidiaries, and no others" {
+  var khipu = branching()
+  khipu.remove_cord(1)
+  expect notes(khipu) == ["P1", "P1s2", "P2"]
+  khipu.remove_cord(0)
+  expect notes(khipu) == ["P2"]
+}
+
+test "tying high on a cord leaves empty positions below, and untying leaves no trace" {
+  var observed = Observation {}
+  observed.change_cluster(2, cluster => cluster.knots.push(:single))
+  expect observed.clusters == [Cluster {}, Cluster {}, Cluster { knots: [:single] }]
+  observed.change_cluster(2, cluster => cluster.knots.clear())
+  expect observed == Observation {}
+}
+
+test "a doubt about an empty position is kept" {
+  var observed = Observation {}
+  observed.change_cluster(1, cluster => cluster.is_doubtful = true)
+  expect observed.cluster_at(1).is_doubtful and not observed.cluster_at(5).is_doubtful
+}
+
+test "positions can be opened and closed" {
+  (low, high) = (Cluster { knots: [:long(4)] }, Cluster { knots: [:single] })
+  var observed = Observation { clusters: [low, high] }
+  observed.insert_position(1)
+  expect observed.clusters == [low, Cluster {}, high]
+  observed.remove_position(0)
+  expect observed.clusters == [Cluster {}, high]
+  observed.remove_position(1)
+  expect observed.clusters.is_empty()
+}
