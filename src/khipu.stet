@@ -18,8 +18,13 @@ pub data Observation {
   note: Text = "",
 }
 
+pub type Digits = Text where not it.is_empty() and it.bytes.all(byte => byte is '0'..='9')
+
+// The researcher's own reading of a cord. It's an interpretation, so it isn't in Observation.
+pub type Overrule = number(Digits) | unknown
+
 // A pendant has depth 0, its subsidiaries have depth 1, and so on.
-pub data Cord { depth: Size, observed: Observation = Observation {} }
+pub data Cord { depth: Size, observed: Observation = Observation {}, overrule: Overrule? = none }
 
 // `cords` runs from left to right, and each cord is followed by all that hang from it. They're
 // frozen so that the versions which are kept for undo can share them.
@@ -79,7 +84,20 @@ pub fn Khipu.remove_cord(edit self, at: Size) {
 pub fn Khipu.observe(edit self, at: Size, take observed: Observation) {
   require at < @cords.size
 
-  @cords[at] = Frozen.of(Cord { ..@cords[at].value, observed })
+  @cords[at].edit_value(cord => cord.observed = observed)
+}
+
+// Passing none goes back to the proposed reading.
+pub fn Khipu.overrule(edit self, at: Size, take overrule: Overrule?) {
+  require at < @cords.size
+
+  // No interpretation changes what was recorded.
+  claim @cords.size == old @cords.size and @cords[at].overrule == old overrule
+  claim every index, cord in old @cords {
+    @cords[index].observed == cord.observed and @cords[index].depth == cord.depth
+  }
+
+  @cords[at].edit_value(cord => cord.overrule = overrule)
 }
 
 // Returns the pendant that the cord `at` hangs from, or is.
