@@ -1,5 +1,6 @@
 // The record of a khipu: its cords, and what the researcher saw on each. Nothing here turns knots
 // into numbers.
+import json { Json }
 
 pub type Turns = Int where it >= 2
 pub type Knot = single | long(Turns) | figure_eight
@@ -39,6 +40,8 @@ pub type Khipu {
   claim every at in 0..@cords.size {
     @cords[at].depth == 0 or (at > 0 and @cords[at].depth - 1 <= @cords[at - 1].depth)
   }
+
+pub Khipu is Json
 
 // Where a new cord goes, in relation to one that is already there.
 pub type Placement = before | after | below
