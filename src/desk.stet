@@ -1,0 +1,127 @@
+// The khipu that's being worked on, with the cursor and the history for undo. This module knows
+// nothing about keys or the screen.
+import ./khipu { Khipu, Knot, Observation, Overrule, Placement }
+
+// Position 0 is the one farthest from the main cord. `cord` is 0 while there are no cords.
+pub data Cursor { cord: Size = 0, position: Size = 0 }
+
+// A change to what was seen on the cord at the cursor.
+pub type Mark =
+  | tie(Knot)
+  | untie
+  | insert_position
+  | remove_position
+  | toggle_position_doubt
+  | toggle_cord_doubt
+  | toggle_broken
+  | toggle_unreadable
+  | color(Text)
+  | note(Text)
+
+pub type Edit =
+  // After the pendant that the cursor is on or under.
+  | add_pendant
+  | add_cord(Placement)
+  | remove_cord
+  | mark(Mark)
+  | overrule(Overrule?)
+  | title(Text)
+  | main_cord_color(Text)
+  | khipu_note(Text)
+
+// An edit that was asked for can't be made.
+pub table Refusal | message: Str {
+  no_cord         | "There's no cord yet."
+  no_knot         | "There's no knot at this position."
+  nothing_to_undo | "There's nothing to undo."
+  nothing_to_redo | "There's nothing to redo."
+}
+
+data Version { khipu: Frozen<Khipu>, cursor: Cursor }
+
+pub type Desk {
+  pub readonly khipu: Frozen<Khipu>,
+  pub readonly cursor: Cursor = Cursor {},
+  past: List<Version> = [],
+  future: List<Version> = [],
+}
+
+pub fn Desk.new(take khipu: Khipu) -> Desk { Desk { khipu: Frozen.of(khipu) } }
+
+// The cursor stops at each end of the main cord.
+pub fn Desk.go_to_cord(edit self, cord: Int) { @cursor.cord = nearest_cord(@khipu.value, cord) }
+
+fn nearest_cord(khipu: Khipu, cord: Int) -> Size { max(min(cord, khipu.cords.size - 1), 0) }
+
+pub fn Desk.go_up(edit self) { @cursor.position += 1 }
+
+pub fn Desk.go_down(edit self) {
+  if @cursor.position > 0 { @cursor.position -= 1 }
+}
+
+pub fn Desk.apply(edit self, change: Edit) {
+  var khipu = copy @khipu.value
+  cord = apply_to(edit khipu, @cursor, change)
+  if khipu == @khipu.value { return }
+
+  @past.push(@switch_to(Version { khipu: Frozen.of(khipu), cursor: Cursor { ..@cursor, cord } }))
+  @future.clear()
+}
+
+pub fn Desk.undo(edit self) {
+  earlier = @past.pop() else fail Refusal.nothing_to_undo
+  @future.push(@switch_to(earlier))
+}
+
+pub fn Desk.redo(edit self) {
+  later = @future.pop() else fail Refusal.nothing_to_redo
+  @past.push(@switch_to(later))
+}
+
+// Returns the version that it replaces.
+fn Desk.switch_to(edit self, take version: Version) -> Version {
+  replaced = Version { khipu: @khipu, cursor: @cursor }
+  (@khipu, @cursor) = (version.khipu, version.cursor)
+  replaced
+}
+
+// Returns the cord that the cursor belongs on afterward.
+fn apply_to(edit khipu: Khipu, cursor: Cursor, change: Edit) -> Size {
+  at = cursor.cord
+  match change {
+    :title(text) => khipu.title = text
+    :main_cord_color(text) => khipu.main_cord_color = text
+    :khipu_note(text) => khipu.note = text
+    :add_pendant | :add_cord(:before | :after) if khipu.cords.is_empty() =>
+      return khipu.add_pendant()
+    _ if khipu.cords.is_empty() => fail Refusal.no_cord
+    :add_pendant => return khipu.add_cord(:after, khipu.pendant_of(at))
+    :add_cord(placement) => return khipu.add_cord(placement, at)
+    :remove_cord => khipu.remove_cord(at)
+    :overrule(overrule) => khipu.overrule(at, overrule)
+    :mark(mark) => khipu.observe(at, marked(khipu.cords[at].observed, cursor.position, mark))
+  }
+
+  nearest_cord(khipu, at)
+}
+
+fn marked(take observed: Observation, position: Size, mark: Mark) -> Observation {
+  match mark {
+    :tie(knot) => observed.change_cluster(position, cluster => cluster.knots.push(knot))
+    :untie => {
+      if observed.cluster_at(position).knots.is_empty() { fail Refusal.no_knot }
+      observed.change_cluster(position, cluster => _ = cluster.knots.pop())
+    }
+    :insert_position => observed.insert_position(position)
+    :remove_position => observed.remove_position(position)
+    :toggle_position_doubt =>
+      observed.change_cluster(position, cluster => cluster.is_doubtful = not cluster.is_doubtful)
+    :toggle_cord_doubt => observed.is_doubtful = not observed.is_doubtful
+    :toggle_broken => observed.is_broken = not observed.is_broken
+    :toggle_unreadable => observed.is_unreadable = not observed.is_unreadable
+    :color(text) => observed.color = text
+    :note(text) => observed.note = text
+  }
+
+  observed
+}

@@ -1,0 +1,79 @@
+import ./khipu { Cluster }
+import ./sketch { sketch }
+
+test "the cursor moves to each new cord" {
+  var desk = Desk.new(Khipu.new())
+  for change in [Edit.add_pendant, :add_cord(:below), :add_cord(:after), :add_pendant] {
+    desk.apply(change)
+    expect desk.cursor.cord == desk.khipu.cords.size - 1
+  }
+
+  expect desk.khipu.labels() == ["P1", "P1s1", "P1s2", "P2"]
+}
+
+test "knots are tied and untied at the cursor, in order" {
+  var desk = Desk.new(sketch("0 0"))
+  desk.go_to_cord(1)
+  desk.go_up()
+  for mark in [Mark.tie(:long(3)), :tie(:single), :tie(:figure_eight), :untie] {
+    desk.apply(:mark(mark))
+  }
+
+  expect desk.khipu.cords[1].observed.clusters
+    == [Cluster {}, Cluster { knots: [:long(3), :single] }]
+}
+
+test "what can't be done is refused" {
+  var desk = Desk.new(Khipu.new())
+  expect desk.apply(each(Edit.remove_cord, :add_cord(:below), :mark(:untie))) fails :no_cord
+  expect desk.undo() fails :nothing_to_undo
+  desk.apply(:add_pendant)
+  expect desk.apply(:mark(:untie)) fails :no_knot
+  expect desk.redo() fails :nothing_to_redo
+}
+
+test "undo brings back a removed branch, and the cursor" {
+  original = sketch("1 20 >3 >>4x")
+  var desk = Desk.new(original)
+  desk.go_to_cord(1)
+  desk.apply(:remove_cord)
+  expect desk.khipu.cords.size == 1 and desk.cursor.cord == 0
+  desk.undo()
+  expect desk.khipu.value == original and desk.cursor.cord == 1
+}
+
+test "a new edit ends redo" {
+  var desk = Desk.new(sketch("1"))
+  desk.apply(:remove_cord)
+  desk.undo()
+  desk.apply(:title("New"))
+  expect desk.redo() fails :nothing_to_redo
+}
+
+type Step = change(Edit) | go_to(Int) | up | down
+
+test "every edit can be undone and redone" (steps: List<Step>) {
+  var desk = Desk.new(sketch("50 >2 20 30x"))
+  var versions: List<Khipu> = [desk.khipu.value]
+  for step in steps {
+    match step {
+      :change(change) => desk.apply(change) catch _ {}
+      :go_to(cord) => desk.go_to_cord(cord)
+      :up => desk.go_up()
+      :down => desk.go_down()
+    }
+
+    expect desk.cursor.cord < max(desk.khipu.cords.size, 1)
+    if versions.last() != desk.khipu.value { versions.push(desk.khipu.value) }
+  }
+
+  for earlier in reverse versions[..versions.size - 1] {
+    desk.undo()
+    expect desk.khipu.value == earlier
+  }
+
+  for later in versions[1..] {
+    desk.redo()
+    expect desk.khipu.value == later
+  }
+}
