@@ -6,10 +6,10 @@ import ./khipu { Cluster, Cord, Knot, Observation }
 pub type Digit = Int where 0 <= it <= 9
 
 // A reason to trust a known value less.
-pub table Caveat | text: Str {
-  doubted        | "doubted"
-  unusual        | "unusually knotted"
-  overruled      | "overruled"
+pub table Caveat | mark: Str | text: Str {
+  doubted        | "?"       | "doubted"
+  unusual        | "!"       | "unusually knotted"
+  overruled      | "*"       | "overruled"
 }
 
 // A long knot counts its turns, and any other knot counts one.

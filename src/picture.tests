@@ -1,0 +1,59 @@
+import ./sketch { sketch }
+
+fn drawn(desk: Desk, columns: Size, rows: Size) -> Text {
+  var frame = Frame.new((columns, rows))
+  draw(edit frame, desk)
+  frame.text().lines().map(line => line.trim_end()).join("\n")
+}
+
+test "pendants hang from the main cord, and subsidiaries branch from them" {
+  expect drawn(Desk.new(sketch("205 >31 >>4? >0 72x")), 44, 14) == """
+             P1    P1s1  P1s1s1  P1s2    P2
+    ━━━━━━━━━┯━━━━━━━━━━━━━━━━━━━━━━━━━━━┯━━━━━━
+             ├──────┬─────────────╮      │
+             │      ├──────╮      │      │
+      ×100   ●      │      │      │      │
+             ●      │      │      │      │
+           ┈┈│┈┈┈┈┈┈│┈┈┈┈┈┈│┈┈┈┈┈┈│┈┈┈┈┈┈│┈┈┈┈┈┈
+       ×10   │      ●×3    │      │      ●×7
+             │      │      │      │      │
+           ┈┈│┈┈┈┈┈┈│┈┈┈┈┈┈│┈┈┈┈┈┈│┈┈┈┈┈┈│┈┈┈┈┈┈
+        ×1 ▶ §5     ∞      §4     │      §2
+             │      │      │      │      │
+             ╵      ╵      ╵      ╵      ╳
+     value  205     31     4?     0     unk.
+    """
+}
+
+test "a tall screen shows each knot" {
+  expect drawn(Desk.new(sketch("990")), 20, 40).count("●") == 18
+}
+
+test "a cluster or a value that doesn't fit ends in an ellipsis" {
+  mixed = Cluster { knots: [:single, :single, :long(3), :figure_eight] }
+  expect cluster_lines(mixed, 3) == ["●×2", "§3", "∞"] and cluster_lines(mixed, 1) == ["●×2…"]
+  expect short_value(sketch("1234567").cords[0].value) == "12345…"
+}
+
+test "the picture scrolls to the cursor, and counts the cords out of view" {
+  var desk = Desk.new(sketch("1 2 3 4 >5 >6 >7 8 900000000"))
+  desk.go_to_cord(5)
+  low = drawn(desk, 30, 9)
+  expect low.contains("◀ 4") and low.contains("2 ▶") and low.contains("▲") and low.contains("▶ §6")
+
+  desk.go_to_cord(8)
+  for _ in 0..8 { desk.go_up() }
+  high = drawn(desk, 30, 9)
+  expect high.contains("▶ ●×9") and high.contains("×10^8") and high.contains("▼")
+}
+
+type Extent = Int where 0 <= it <= 60
+
+test "any khipu can be drawn at any size" (khipu: Khipu, cord: u8, columns: Extent, rows: Extent) {
+  var desk = Desk.new(khipu)
+  desk.go_to_cord(cord)
+  text = drawn(desk, columns, rows)
+  if columns >= 14 and rows >= 5 and not khipu.cords.is_empty() {
+    expect text.lines()[2..].any(line => line.contains("▶"))
+  }
+}
