@@ -1,0 +1,43 @@
+// What each key does while no question is being asked.
+import extra/term_ui as ui
+import ./app { App }
+
+// Page Up and Page Down move by this many cords.
+const page = 10
+
+pub fn is_typed(char: Char) -> Bool { ui.is_pressed(:char(char)) }
+
+pub fn move_cursor(edit app: App) {
+  cord = app.desk.cursor.cord
+  if ui.is_pressed(:left) { app.desk.go_to_cord(cord - 1) }
+  if ui.is_pressed(:right) { app.desk.go_to_cord(cord + 1) }
+  if ui.is_pressed(:page_up) { app.desk.go_to_cord(cord - page) }
+  if ui.is_pressed(:page_down) { app.desk.go_to_cord(cord + page) }
+  if ui.is_pressed(:home) { app.desk.go_to_cord(0) }
+  if ui.is_pressed(:end) { app.desk.go_to_cord(app.desk.khipu.cords.size - 1) }
+  if ui.is_pressed(:up) { app.desk.go_up() }
+  if ui.is_pressed(:down) { app.desk.go_down() }
+}
+
+pub fn transcribe(edit app: App) {
+  if is_typed('p') { app.apply(:add_pendant) }
+  if is_typed('b') { app.apply(:add_cord(:below)) }
+  if is_typed('a') { app.apply(:add_cord(:after)) }
+  if is_typed('A') { app.apply(:add_cord(:before)) }
+  if is_typed('X') { app.remove_cord() }
+
+  if is_typed('s') { app.apply(:mark(:tie(:single))) }
+  if is_typed('l') { app.ask_about_cord(:choosing_turns) }
+  if is_typed('e') { app.apply(:mark(:tie(:figure_eight))) }
+  if ui.is_pressed(:backspace) { app.apply(:mark(:untie)) }
+  if is_typed('i') { app.apply(:mark(:insert_position)) }
+  if is_typed('I') { app.apply(:mark(:remove_position)) }
+
+  if is_typed('d') { app.apply(:mark(:toggle_position_doubt)) }
+  if is_typed('D') { app.apply(:mark(:toggle_cord_doubt)) }
+  if is_typed('x') { app.apply(:mark(:toggle_broken)) }
+  if is_typed('r') { app.apply(:mark(:toggle_unreadable)) }
+
+  if is_typed('u') { app.undo() }
+  if is_typed('U') { app.redo() }
+}

@@ -1,0 +1,62 @@
+// Describes cords and their readings in words.
+import ./khipu { Cluster, Cord, Knot, Observation }
+import ./picture
+import ./reading
+
+// Says what the cord is counted as, and why.
+pub fn value(cord: Cord) -> Text {
+  caveats = reading.caveats(cord).filter(caveat => caveat is not :overruled)
+  aside = if caveats.is_empty() { "" } else { " ({caveats.map(caveat => caveat.text).join(", ")})" }
+  if reading.is_damaged(cord.observed) {
+    guess = if cord.overrule is some(:number(digits)) {
+      " Your {digits} is kept, but isn't counted."
+    } else {
+      ""
+    }
+
+    return "Value unknown: {damage(cord.observed)}{aside}.{guess}"
+  }
+
+  match (cord.overrule, reading.propose(cord.observed)) {
+    (none, some(proposed)) => "Proposed value {proposed}{aside}{working(cord.observed)}"
+    (none, none) => "Value unknown: a position comes to more than nine{aside}."
+    (some(overrule), proposal) => {
+      yours = if overrule is :number(digits) { copy digits } else { "unknown" }
+      instead = if proposal is some(proposed) { "{proposed}" } else { "no value" }
+      "Your value: {yours}{aside}. The knots propose {instead}."
+    }
+  }
+}
+
+fn damage(observed: Observation) -> Str {
+  match (observed.is_broken, observed.is_unreadable) {
+    (true, true) => "broken and unreadable"
+    (true, false) => "broken"
+    (false, _) => "unreadable"
+  }
+}
+
+fn working(observed: Observation) -> Text {
+  if observed.clusters.is_empty() { return ": no knots" }
+  var terms = List<Text>()
+  for position, cluster in reverse observed.clusters {
+    digit = reading.digit(cluster) else panic("a proposal has a digit at each position")
+    terms.push("{digit}{picture.place_value(position)}")
+  }
+
+  " = " + terms.join(" + ")
+}
+
+pub fn cluster(found: Cluster) -> Text {
+  groups = found.knots.chunks_by(knot => knot).map(alike => knots(alike[0], alike.size))
+  listed = if groups.is_empty() { "empty" } else { groups.join(", ") }
+  if found.is_doubtful { "(doubted) {listed}" } else { listed }
+}
+
+fn knots(knot: Knot, count: Size) -> Text {
+  match knot {
+    :single => count.with_noun("single knot", "single knots")
+    :long(turns) => "{count.with_noun("long knot", "long knots")} of {turns} turns"
+    :figure_eight => count.with_noun("figure-eight knot", "figure-eight knots")
+  }
+}
