@@ -1,11 +1,12 @@
 // The state of the interface: the desk, and what the user is being asked or told.
 import ./desk { Desk, Edit }
+import ./field { Field }
 import ./khipu { Khipu }
 
-pub type Mode = browsing | choosing_turns
+pub type Mode = browsing | choosing_turns | choosing_color(Field) | typing(Field)
 
-// `notice` is shown until the next key.
-pub data App { desk: Desk, mode: Mode = :browsing, notice: Text = "" }
+// `draft` is the text that's being typed, and `notice` is shown until the next key.
+pub data App { desk: Desk, mode: Mode = :browsing, draft: Text = "", notice: Text = "" }
 
 pub fn App.new(take khipu: Khipu) -> App { App { desk: Desk.new(khipu) } }
 
@@ -34,5 +35,19 @@ pub fn App.redo(edit self) {
 
 // Asks a question about the cord at the cursor, if there is one.
 pub fn App.ask_about_cord(edit self, take mode: Mode) {
-  if @desk.khipu.cords.is_empty() { @notice = desk.Refusal.no_cord.message } else { @mode = mode }
+  if @desk.khipu.cords.is_empty() { @notice = desk.Refusal.no_cord.message } else { @ask(mode) }
+}
+
+pub fn App.ask(edit self, take mode: Mode) {
+  if mode is :typing(field) { @draft = field.current(@desk) }
+  @mode = mode
+}
+
+// An answer that doesn't suit the field is left on the screen, to be corrected.
+pub fn App.answer(edit self, field: Field, text: Str) {
+  if field.to_edit(text) is some(change) {
+    @apply(change)
+  } else {
+    @notice = "That can't be used here. Correct it, or press Esc."
+  }
 }

@@ -38,6 +38,13 @@ pub fn transcribe(edit app: App) {
   if is_typed('x') { app.apply(:mark(:toggle_broken)) }
   if is_typed('r') { app.apply(:mark(:toggle_unreadable)) }
 
+  if is_typed('c') { app.ask_about_cord(:choosing_color(:color)) }
+  if is_typed('n') { app.ask_about_cord(:typing(:note)) }
+  if is_typed('v') { app.ask_about_cord(:typing(:value)) }
+  if is_typed('C') { app.ask(:choosing_color(:main_cord_color)) }
+  if is_typed('N') { app.ask(:typing(:khipu_note)) }
+  if is_typed('T') { app.ask(:typing(:title)) }
+
   if is_typed('u') { app.undo() }
   if is_typed('U') { app.redo() }
 }

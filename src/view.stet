@@ -3,7 +3,9 @@ import extra/term_ui as ui
 import extra/tui { Run, Style }
 import ./app { App }
 import ./desk { Desk }
+import ./field { Field }
 import ./keys { is_typed }
+import ./palette { Dye }
 import ./picture
 import ./wording
 
@@ -24,13 +26,24 @@ pub fn show(edit app: App) {
   match app.mode {
     :browsing => browse(edit app)
     :choosing_turns => choose_turns(edit app)
+    :choosing_color(field) => choose_color(edit app, field)
+    :typing(field) => type_in(edit app, field)
   }
 }
 
 fn title_bar(app: App) {
-  title = app.desk.khipu.title
-  ui.label(if title.is_empty() { "Untitled khipu" } else { title }, style: Style { bold: true })
+  khipu = app.desk.khipu
+  title: Str = if khipu.title.is_empty() { "Untitled khipu" } else { khipu.title }
+  ui.styled_text(
+    [
+      Run { text: title, style: Style { bold: true } },
+      Run { text: "  {on_one_line(khipu.note)}", style: Style { dim: true } },
+    ],
+    wraps: false,
+  )
 }
+
+fn on_one_line(note: Str) -> Text { note.lines().join(" ↵ ") }
 
 // Takes pairs such as "p pendant", with two spaces between them.
 fn hint_runs(pairs: Str) -> List<Run> {
@@ -55,8 +68,8 @@ fn browse(edit app: App) {
   details(app.desk)
   footer(
     app,
-    "p pendant  b subsidiary  s single  l long  e figure-eight",
-    "d doubt  x broken  u undo  q quit",
+    "p pendant  b subsidiary  s single  l long  e figure-eight  c color  n note",
+    "d doubt  x broken  v value  u undo  q quit",
   )
   keys.move_cursor(edit app)
   keys.transcribe(edit app)
@@ -70,7 +83,7 @@ fn details(desk: Desk) {
   ui.panel("{desk.khipu.labels()[desk.cursor.cord]} · {color}", height: panel_height, () => {
     ui.label(wording.value(cord.value))
     ui.label("At {picture.place_value(position)}: {wording.cluster(observed.cluster_at(position))}")
-    if not observed.note.is_empty() { ui.label("Note: {observed.note.lines().join(" ↵ ")}") }
+    if not observed.note.is_empty() { ui.label("Note: {on_one_line(observed.note)}") }
   })
 }
 
@@ -82,10 +95,53 @@ fn welcome() {
 
 fn choose_turns(edit app: App) {
   ui.panel("Long knot", height: panel_height, () => ui.text("How many turns does it have?"))
-  footer(app, "2-9 turns", "Esc cancel")
+  footer(app, "2-9 turns  t type a larger number", "Esc cancel")
   for turns in 2..=9 {
     if is_typed(Char(u8('0' + turns))) { app.apply(:mark(:tie(:long(turns)))) }
   }
 
+  if is_typed('t') { app.ask(:typing(:turns)) }
+  if ui.is_pressed(:escape) { app.mode = :browsing }
+}
+
+fn choose_color(edit app: App, field: Field) {
+  ui.panel(field.heading, height: panel_height, () => {
+    for dyes in Dye.all.chunks(4) {
+      ui.styled_text(dyes.flat_map(dye => swatch(dye)), wraps: false)
+    }
+  })
+
+  footer(app, "t type another color  Backspace not recorded", "Esc cancel")
+  for dye in Dye.all {
+    if is_typed(dye.key) { app.answer(field, dye.title) }
+  }
+
+  if ui.is_pressed(:backspace) { app.answer(field, "") }
+  if is_typed('t') { app.ask(:typing(field)) }
+  if ui.is_pressed(:escape) { app.mode = :browsing }
+}
+
+fn swatch(dye: Dye) -> List<Run> {
+  [
+    Run { text: "{dye.key} ", style: key_style },
+    Run { text: "██", style: Style { color: :numbered(dye.shade) } },
+    Run { text: " " + dye.title.pad_end(14) },
+  ]
+}
+
+fn type_in(edit app: App, field: Field) {
+  ui.panel(field.heading, height: panel_height, () => {
+    if ui.text_input(field.name, edit app.draft, max_rows: field.rows) {
+      app.answer(field, app.draft)
+    }
+
+    if not field.advice.is_empty() { ui.label(field.advice, style: Style { dim: true }) }
+  })
+
+  footer(
+    app,
+    if field.rows > 1 { "Enter keep  Ctrl-J new line" } else { "Enter keep" },
+    "Esc cancel",
+  )
   if ui.is_pressed(:escape) { app.mode = :browsing }
 }

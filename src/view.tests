@@ -1,4 +1,5 @@
 // A Session runs the view with no terminal.
+import ./desk { Edit }
 import ./khipu { Cluster, Khipu, Observation }
 import ./sketch { sketch }
 
@@ -7,6 +8,7 @@ const down = "\x1b[B"
 const right = "\x1b[C"
 const left = "\x1b[D"
 const escape = "\x1b"
+const clear_line = "\x15"
 const backspace = "\x7f"
 
 type Sitting { app: App, session: ui.Session = ui.Session.new((80, 24)), screen: Text = "" }
@@ -73,6 +75,51 @@ test "removing a cord says how much went, and can be undone" {
   expect after("1 2 >3", ["{right}{right}{left}X"]).screen.contains("Removed 2 cords.")
   expect after("1 2 >3", ["{right}Xu"]).khipu() == sketch("1 2 >3")
   expect after("1 2 >3", ["{right}XuU"]).khipu() == sketch("1")
+}
+
+test "colors are chosen with a key, typed or cleared" {
+  expect after("5", ["c"]).screen.contains("l ██ light brown")
+  expect after("5", ["cl"]).screen.contains("P1 · light brown")
+  expect after("5", ["cwct/red\r"]).first().color == "white/red"
+  expect after("5", ["cwc{backspace}"]).first().color == ""
+  expect after("", ["Cd"]).khipu().main_cord_color == "dark brown"
+}
+
+test "notes are kept as they're typed, and their letters aren't commands" {
+  sitting = after("5", ["n  quipu ñ?\nXq \r", "TUR 1\r", "Nworn\r"])
+  expect sitting.first().note == "  quipu ñ?\nXq " and not sitting.session.has_quit()
+  expect sitting.screen.contains("UR 1  worn") and sitting.screen.contains("¶")
+  expect after("5", ["nold\r", "n and new", escape]).first().note == "old"
+}
+
+test "opening a field and accepting it changes nothing" (text: Text) {
+  var sitting = after("5", [])
+  for change in [Edit.mark(:note(text)), :mark(:color(text)), :title(text), :khipu_note(text)] {
+    sitting.app.apply(change)
+  }
+
+  before = sitting.khipu()
+  sitting.session.send_keys("n\rct\rT\rN\r")
+  sitting.render()
+  expect sitting.khipu() == before and sitting.app.mode is :browsing
+}
+
+test "a value is overruled and restored, and the knots stay" {
+  overruled = after("205", ["v25\r"])
+  expect overruled.screen.contains("Your value: 25.") and overruled.screen.contains("25*")
+  expect overruled.first() == after("205", []).first()
+  expect after("205", ["v?\r"]).screen.contains("Your value: unknown.")
+  expect after("205", ["v25\r", "v{clear_line}\r"]).khipu() == sketch("205")
+}
+
+test "an answer that isn't a number stays to be corrected" {
+  sitting = after("5", [each("v-3\r", "v1.5\r", "v1 2\r", "lt1\r", "lt\r")])
+  expect sitting.screen.contains("can't be used") and sitting.app.mode is :typing(_)
+  expect sitting.khipu() == sketch("5")
+}
+
+test "a long knot can have more than nine turns" {
+  expect after("", ["plt12\r"]).first().clusters == [Cluster { knots: [:long(12)] }]
 }
 
 test "no keys break the screen" (choices: List<u8>, columns: u8, rows: u8) {
