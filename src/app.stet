@@ -5,8 +5,16 @@ import ./khipu { Khipu }
 
 pub type Mode = browsing | choosing_turns | choosing_color(Field) | typing(Field)
 
+pub type SaveStatus = no_file | saving | saved | failed(Text)
+
 // `draft` is the text that's being typed, and `notice` is shown until the next key.
-pub data App { desk: Desk, mode: Mode = :browsing, draft: Text = "", notice: Text = "" }
+pub data App {
+  desk: Desk,
+  mode: Mode = :browsing,
+  draft: Text = "",
+  notice: Text = "",
+  save_status: SaveStatus = :no_file,
+}
 
 pub fn App.new(take khipu: Khipu) -> App { App { desk: Desk.new(khipu) } }
 

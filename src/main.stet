@@ -1,44 +1,93 @@
-// khipu
+// khipu [FILE]
 //
-// Shows a screen on the terminal until the user quits.
+// Records the cords and knots of a khipu on the whole terminal, and saves each change in FILE.
 import cli
 import io
 import screen_io { ScreenIo }
 import terminal
 import extra/term_ui as ui
 import ./app { App }
+import ./file_format
 import ./khipu { Khipu }
+import ./storage { Storage }
 import ./view
 
-// Records the cords and knots of a khipu.
-data Options is cli.Cli {}
+// Records the cords and knots of a khipu, and looks for sums. Each change is saved in FILE, which
+// is khipu.json unless you name another.
+data Options { file: cli.File? }
+
+Options is cli.Cli { file as "FILE" }
 
 // How long the program has to finish after a signal such as SIGTERM.
 const time_to_stop = 5s
 
-// Takes over the terminal, runs the view until it ends, and then puts the terminal back.
-fn run_on_screen(edit app: App) -> ui.Ending {
-  (ending, received) = terminal.full_screen(time_to_stop, screen => with ScreenIo = screen.io() {
-    ui.run(edit app, (edit draft, edit provider) => with ui.View = edit provider {
-      view.show(edit draft)
-    })
-  })
+const save_delay = 250ms
+const retry_delay = 2s
 
-  // If a signal stopped the program, it exits by that signal once main has returned.
-  if received is some(signal) { Signals.exit_with_signal(signal) }
-  ending
+type State { app: App, storage: Storage }
+
+// Work goes on after a save has failed, and the save is tried again.
+fn autosave(edit state: State) {
+  if not state.storage.is_behind(state.app.desk.khipu) {
+    state.app.save_status = if state.storage.has_file() { :saved } else { :no_file }
+    return
+  }
+
+  has_failed = state.app.save_status is :failed(_)
+  if not has_failed { state.app.save_status = :saving }
+  if ui.every("save", if has_failed { retry_delay } else { save_delay }) {
+    state.storage.save(state.app.desk.khipu) catch e { state.app.save_status = :failed("{e}") }
+  }
 }
 
-fn main() -> u8 {
-  _ = cli.read<Options>("khipu") catch e { return cli.report(e) }
-  var app = App.new(Khipu.new())
-  ending = run_on_screen(edit app) catch e {
+// Takes over the terminal, runs the view until it ends, and then puts the terminal back.
+fn run_on_screen(edit state: State) -> u8 {
+  (ending, received) = terminal.full_screen(time_to_stop, screen => with ScreenIo = screen.io() {
+    ui.run(
+      edit state,
+      ui.Options { uses_mouse: false },
+      (edit draft, edit provider) => with ui.View = edit provider {
+        autosave(edit draft)
+        view.show(edit draft.app)
+      },
+    )
+  }) catch e {
     return io.report(1, "khipu: can't use the terminal: {e}")
   }
 
-  // Save the user's work however it ended, but act on what they chose only after a quit.
+  // If a signal stopped the program, it exits by that signal once main has returned.
+  if received is some(signal) { Signals.exit_with_signal(signal) }
   match ending {
     :quit => 0
     :interrupted => 130  // as a shell reports Ctrl-C
   }
+}
+
+// Keeps work that can't go in its own file: in another file, or failing that, on the terminal.
+fn rescue(khipu: Khipu) -> u8 {
+  name = storage.rescue(khipu) catch _ {
+    Console.print(file_format.encode(khipu))
+    return io.report(1, "khipu: no other file could be written either, so your work is printed")
+  }
+
+  io.report(1, "khipu: your work is in {name} instead")
+}
+
+fn main() -> u8 {
+  options = cli.read<Options>("khipu") catch e { return cli.report(e) }
+  path: Path = options.file?.path() else "khipu.json"
+  (opened, khipu) = storage.open(path, Khipu.new()) catch e {
+    return io.report(1, "khipu: can't open {path.display()}: {e}")
+  }
+
+  var state = State { app: App.new(khipu), storage: opened }
+  exit_code = run_on_screen(edit state)
+
+  // The work is saved however the session ended.
+  state.storage.save(state.app.desk.khipu) catch e {
+    Log.line("khipu: can't save {path.display()}: {e}")
+    return rescue(state.app.desk.khipu.value)
+  }
+
+  exit_code
 }

@@ -1,38 +1,124 @@
-// These tests run the real main on a fake terminal. Time is simulated, so waiting takes no time.
-import sockets { FakeSignals }
-import system { FakeEnv, FakeLog, FakeStdin, FakeStdout }
-import unix { FakeTerminal }
+// These tests run the real main on a simulated machine.
+import extra/tui
+import server/scenarios {
+  HostProcess, becomes_true, read_file, run_command, start_command, write_file,
+}
+import ./sketch { sketch }
 
-with Env = FakeEnv.new(),
-  Log = FakeLog.new(),
-  Signals = FakeSignals.new(),
-  Stdin = FakeStdin { input: [], stays_open: true },
-  Stdout, Console = FakeStdout.new(),
-  Terminal = FakeTerminal.new()
-
-test "q quits, and the terminal is put back" {
-  // If the q were lost, the program would rightly keep running.
-  run_as_written()
-  Stdin.after(1s, "p")
-  Stdin.after(2s, "q")
-  expect main() == 0 and Terminal.mode is :normal
-  expect Stdout.out.contains("Proposed")
+fn screen(desk: HostProcess) -> Text {
+  var pane = tui.Pane.new(80, 24, 0)
+  _ = pane.push(desk.terminal_output().bytes)
+  pane.frame(0).text()
 }
 
-test "Ctrl-C isn't a success" {
-  run_as_written()
-  Stdin.after(1s, "\x03")
-  expect main() == 130
+// Types the keys, and waits for the screen to show the text.
+fn press(desk: HostProcess, keys: Str, expected: Str) {
+  desk.type_text(keys)
+  expect becomes_true(5s, () => screen(desk).contains(expected))
 }
 
-test "the terminal is put back after SIGTERM" {
-  run_as_written()  // If the signal were lost, the program would rightly keep running.
-  Signals.after(1s, :term)
-  _ = main()
-  expect Terminal.mode is :normal and Signals.exit_signal == :term
+fn start(arguments: Str) -> HostProcess {
+  desk = start_command(arguments, has_terminal: true)
+  press(desk, "", "q quit")
+  desk
 }
 
-test "it says so if there's no terminal" {
-  Terminal.attached = false
-  expect main() == 1 and Log.lines.any(line => line.contains("can't use the terminal"))
+fn quit(desk: HostProcess) -> Int? {
+  desk.type_text("q")
+  desk.wait_for_exit(10s)
+}
+
+fn holds(name: Str, cords: Str) -> Bool { read_file(name) == file_format.encode(sketch(cords)) }
+
+test "work is saved without asking, and reopens" with scenarios {
+  scenarios.run(main, autostart: false, () => {
+    first = start("k.json")
+    press(first, "pl5dnfrayed\rv6\r", "saved")
+    first.signal(:kill)
+
+    second = start("k.json")
+    for part in ["Your value: 6", "(doubted) 1 long knot of 5 turns", "Note: frayed"] {
+      expect screen(second).contains(part)
+    }
+  })
+}
+
+test "the last key is saved however the session ends" with scenarios {
+  scenarios.run(main, autostart: false, () => {
+    desk = start("")
+    desk.type_text("pl5")
+    scenarios.wait(50ms)
+    match each("q", "Ctrl-C", "SIGTERM", "SIGHUP") {
+      "q" => expect quit(desk) == 0
+      "Ctrl-C" => {
+        desk.type_text("\x03")
+        expect desk.wait_for_exit(10s) == 130
+      }
+      "SIGTERM" => desk.signal(:term)
+      else => desk.signal(:hup)
+    }
+
+    expect desk.wait_for_exit(10s) is not none and holds("khipu.json", "5")
+  })
+}
+
+test "only looking writes nothing" with scenarios {
+  scenarios.run(main, autostart: false, () => {
+    write_file("terse.json", `{"khipu":{}}`)
+    expect quit(start("new.json")) == 0 and read_file("new.json") is none
+    expect quit(start("terse.json")) == 0 and read_file("terse.json") == `{"khipu":{}}`
+  })
+}
+
+test "a file that isn't a khipu is left alone" with scenarios {
+  scenarios.run(main, autostart: false, () => {
+    write_file("list.txt", "shopping list")
+    outcome = run_command("list.txt", has_terminal: true)
+    expect outcome.exit_code == 1 and read_file("list.txt") == "shopping list"
+  })
+}
+
+test "two desks on one file lose neither one's work" with scenarios {
+  scenarios.run(main, autostart: false, () => {
+    write_file("rescued-khipu-1.json", "older")
+    (first, second) = (start("k.json"), start("k.json"))
+    first.type_text("pl5")
+    second.type_text("pl7")
+    expect becomes_true(5s, () => (screen(first) + screen(second)).contains("NOT SAVED: another"))
+
+    expect [quit(first), quit(second)] is [some(0), some(1)] | [some(1), some(0)]
+    expect (holds("k.json", "5") and holds("rescued-khipu-2.json", "7"))
+      or (holds("k.json", "7") and holds("rescued-khipu-2.json", "5"))
+    expect read_file("rescued-khipu-1.json") == "older"
+  })
+}
+
+test "a failed save is shown, and tried again" with scenarios {
+  scenarios.run(main, autostart: false, () => {
+    desk = start("k.json")
+    press(desk, "pl5", "saved")
+    scenarios.set_disk_fault(:full)
+    press(desk, "pl7", "NOT SAVED")
+    expect holds("k.json", "5")
+
+    scenarios.set_disk_fault(:ok)
+    expect becomes_true(5s, () => not screen(desk).contains("NOT SAVED"))
+    expect holds("k.json", "5 7")
+  })
+}
+
+test "work that no file can take is printed" with scenarios {
+  scenarios.run(main, autostart: false, () => {
+    desk = start("k.json")
+    scenarios.set_disk_fault(:full)
+    press(desk, "pl7", "NOT SAVED")
+    expect quit(desk) == 1 and desk.terminal_output().contains(`"long": 7`)
+  })
+}
+
+test "it says so if there's no terminal" with scenarios {
+  scenarios.run(main, autostart: false, () => {
+    outcome = run_command("")
+    expect outcome.exit_code == 1 and outcome.stderr.contains("can't use the terminal")
+  })
 }

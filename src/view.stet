@@ -1,7 +1,7 @@
 // The screen: a title, the picture, a panel for details or a question, and hints about the keys.
 import extra/term_ui as ui
 import extra/tui { Run, Style }
-import ./app { App }
+import ./app { App, SaveStatus }
 import ./desk { Desk }
 import ./field { Field }
 import ./keys { is_typed }
@@ -34,13 +34,28 @@ pub fn show(edit app: App) {
 fn title_bar(app: App) {
   khipu = app.desk.khipu
   title: Str = if khipu.title.is_empty() { "Untitled khipu" } else { khipu.title }
-  ui.styled_text(
-    [
+  ui.row(gap: 1, () => {
+    heading: List<Run> = [
       Run { text: title, style: Style { bold: true } },
       Run { text: "  {on_one_line(khipu.note)}", style: Style { dim: true } },
-    ],
-    wraps: false,
-  )
+    ]
+    ui.styled_text(heading, wraps: false, width: :fill)
+    ui.label(status_word(app.save_status), style: Style { dim: true })
+  })
+
+  if app.save_status is :failed(reason) {
+    ui.text(
+      "NOT SAVED: {reason}. If you quit, your work will go in a separate file.",
+      style: Style { color: :red, bold: true },
+    )
+  }
+}
+
+table status_word(status: SaveStatus) -> Str {
+  :no_file   => "no changes yet"
+  :saving    => "saving…"
+  :saved     => "saved"
+  :failed(_) => ""
 }
 
 fn on_one_line(note: Str) -> Text { note.lines().join(" ↵ ") }

@@ -1,0 +1,67 @@
+// Keeps the khipu's file up to date, without ever replacing what another program put there.
+import io
+import ./file_format
+import ./khipu { Khipu }
+
+// How long a save waits for another desk's save of the same file.
+const longest_wait = 2s
+
+pub data ChangedElsewhere {}
+
+ChangedElsewhere is Shown {
+  fn text(self) -> LogLine { "another program has changed the file" }
+}
+
+pub type Storage {
+  path: Path,
+  // The contents that may be replaced. A save that fails may have taken effect or not, so there are
+  // then two.
+  own_contents: List<Frozen<List<u8>>>,
+  // The khipu that needs no saving, or none if a save has failed.
+  saved: Frozen<Khipu>?,
+}
+
+// If there's no file, this returns `fresh`, and the file is made at the first change.
+pub fn open(take path: Path, take fresh: Khipu) -> (Storage, Khipu) {
+  contents = io.read(path) catch io.Error { reason: :missing, .. } {
+    return (Storage { path, own_contents: [], saved: Frozen.of(fresh) }, fresh)
+  }
+
+  khipu = file_format.decode(contents)
+  (Storage { path, own_contents: [Frozen.of(contents)], saved: Frozen.of(khipu) }, khipu)
+}
+
+pub fn Storage.has_file(self) -> Bool { not @own_contents.is_empty() }
+pub fn Storage.is_behind(self, khipu: Frozen<Khipu>) -> Bool { @saved != khipu }
+
+pub fn Storage.save(edit self, khipu: Frozen<Khipu>) {
+  if not @is_behind(khipu) { return }
+  @saved = none
+  contents = Frozen.of(file_format.encode(khipu.value).into_bytes())
+  io.update(@path, wait: longest_wait, found => {
+    if found is some(bytes) and not @own_contents.any(own => own.value == bytes) {
+      fail ChangedElsewhere {}
+    }
+
+    @own_contents.retain(own => found is some(bytes) and own.value == bytes)
+    @own_contents.push(contents)
+    copy contents.value
+  })
+
+  (@own_contents, @saved) = ([contents], khipu)
+}
+
+// Saves a khipu under a new name in the working folder, and returns that name.
+pub fn rescue(khipu: Khipu) -> Text {
+  contents = file_format.encode(khipu)
+  var number = 0
+  loop {
+    number += 1
+    name = "rescued-khipu-{number}.json"
+    io.save_new("./{name}", contents, wait: longest_wait) catch io.Error { reason: :exists, .. } {
+      continue
+    }
+
+    return name
+  }
+}
