@@ -1,6 +1,8 @@
 // The khipu that's being worked on, with the cursor and the history for undo. This module knows
 // nothing about keys or the screen.
 import ./khipu { Khipu, Knot, Observation, Overrule, Placement }
+import ./search { Match }
+import ./sums { Reach }
 
 // Position 0 is the one farthest from the main cord. `cord` is 0 while there are no cords.
 pub data Cursor { cord: Size = 0, position: Size = 0 }
@@ -37,14 +39,30 @@ pub table Refusal | message: Str {
   nothing_to_redo | "There's nothing to redo."
 }
 
+// The matches of a search that found some, and the one that's being shown.
+pub data Findings {
+  reach: Reach,
+  matches: Frozen<List<Match>>,
+  // The cords that equal any of the sums.
+  totals: Frozen<Set<Size>>,
+  index: Size = 0,
+}
+
+pub fn Findings.current(self) -> Match { @matches.value[@index] }
+
 data Version { khipu: Frozen<Khipu>, cursor: Cursor }
 
 pub type Desk {
   pub readonly khipu: Frozen<Khipu>,
   pub readonly cursor: Cursor = Cursor {},
+  pub readonly findings: Findings? = none,
   past: List<Version> = [],
   future: List<Version> = [],
 }
+  // The matches on the screen are about the khipu as it is now.
+  claim if @findings is some(findings) {
+    every found in findings.matches.value { search.is_sound(found, @khipu.value) }
+  }
 
 pub fn Desk.new(take khipu: Khipu) -> Desk { Desk { khipu: Frozen.of(khipu) } }
 
@@ -78,9 +96,31 @@ pub fn Desk.redo(edit self) {
   @past.push(@switch_to(later))
 }
 
+// Shows the first match, if there is one.
+pub fn Desk.find_sums(edit self, reach: Reach) {
+  // Searching changes nothing that was recorded.
+  claim @khipu == old @khipu
+
+  matches = search.find(@khipu.value, reach)
+  first = matches.first() else return @close_findings()
+  @go_to_cord(first.cord())
+  totals = Frozen.of(Set.of(matches.map(found => found.cord())))
+  @findings = Findings { reach, matches: Frozen.of(matches), totals }
+}
+
+// Steps forward or back through the matches, and around from the last to the first.
+pub fn Desk.step_findings(edit self, steps: Int) {
+  edit findings = @findings else return
+  findings.index = (findings.index + steps).floor_mod(findings.matches.size)
+  @cursor.cord = findings.current().cord()
+}
+
+pub fn Desk.close_findings(edit self) { @findings = none }
+
 // Returns the version that it replaces.
 fn Desk.switch_to(edit self, take version: Version) -> Version {
   replaced = Version { khipu: @khipu, cursor: @cursor }
+  @findings = none
   (@khipu, @cursor) = (version.khipu, version.cursor)
   replaced
 }

@@ -50,6 +50,27 @@ test "a new edit ends redo" {
   expect desk.redo() fails :nothing_to_redo
 }
 
+test "stepping through the matches moves the cursor, and goes around" {
+  var desk = Desk.new(sketch("100 20 30 50 9 >1 >2 >3"))
+  desk.find_sums(:beside)
+  var visited = List<Size>()
+  for steps in [1, 1, 1, -1] {
+    desk.step_findings(steps)
+    visited.push(desk.cursor.cord)
+  }
+
+  expect visited == [3, 7, 0, 7]
+}
+
+test "any change to the khipu closes the matches" {
+  var desk = Desk.new(sketch("50 20 30"))
+  desk.apply(:title("Test"))
+  desk.find_sums(:beside)
+  expect desk.findings is not none
+  if each(true, false) { desk.undo() } else { desk.apply(:mark(:toggle_broken)) }
+  expect desk.findings is none
+}
+
 type Step = change(Edit) | go_to(Int) | up | down
 
 test "every edit can be undone and redone" (steps: List<Step>) {

@@ -24,6 +24,9 @@ const cloth = Color.numbered(237)
 const plain = Style { color: :numbered(255), background: cloth }
 const faint = Style { color: :numbered(244), background: cloth }
 const accent = Style { color: :numbered(87), background: cloth, bold: true }
+const total_style = Style { color: :numbered(16), background: :numbered(220), bold: true }
+const addend_style = Style { color: :numbered(16), background: :numbered(114) }
+const other_total_style = Style { color: :numbered(220), background: cloth, bold: true }
 const warning = Style { color: :numbered(215), background: cloth, bold: true }
 
 data Layout {
@@ -38,9 +41,10 @@ data Layout {
   scroll: Size,
 }
 
-fn Layout.new(khipu: Khipu, cursor: Cursor, columns: Size, body_rows: Size) -> Layout {
+fn Layout.new(desk: Desk, columns: Size, body_rows: Size) -> Layout {
+  (khipu, cursor) = (desk.khipu.value, desk.cursor)
   in_view = max((columns - gutter_width) / column_width, 1)
-  first = max(min(cursor.cord - in_view / 2, khipu.cords.size - in_view), 0)
+  first = max(min(first_in_view(desk, in_view), khipu.cords.size - in_view), 0)
   tallest = khipu.cords.map(cord => cord.observed.clusters.size).max() else 0
   positions = max(max(tallest, cursor.position + 1), min_positions)
   bands_top = max(khipu.cords.map(cord => cord.depth).max() else 0, 1)
@@ -54,6 +58,18 @@ fn Layout.new(khipu: Khipu, cursor: Cursor, columns: Size, body_rows: Size) -> L
     bands_top,
     scroll: max(cursor_bottom - body_rows, 0),
   }
+}
+
+// Centers the match that's being shown if it fits along with the cursor, or else the cursor.
+fn first_in_view(desk: Desk, in_view: Size) -> Int {
+  cursor = desk.cursor.cord
+  if desk.findings is some(findings) {
+    (left, right) = findings.current().span()
+    (from, to) = (min(left, cursor), max(right, cursor))
+    if to - from < in_view { return from - (in_view - 1 - (to - from)) / 2 }
+  }
+
+  cursor - in_view / 2
 }
 
 fn Layout.x(self, cord: Int) -> Int { gutter_width + (cord - @first) * column_width + 2 }
@@ -70,7 +86,7 @@ fn Layout.end_row(self) -> Int { @band_top(0) + @band_height - 1 }
 pub fn draw(edit frame: Frame, desk: Desk) {
   khipu = desk.khipu.value
   var body = Frame.new((frame.columns, max(frame.rows - top_height - 1, 0)))
-  layout = Layout.new(khipu, desk.cursor, frame.columns, body.rows)
+  layout = Layout.new(desk, frame.columns, body.rows)
   fill(edit frame)
   fill(edit body)
 
@@ -200,16 +216,34 @@ fn draw_captions(edit frame: Frame, layout: Layout, desk: Desk) {
   labels = desk.khipu.labels()
   frame.put(1, frame.rows - 1, "value", faint)
   for at in layout.first..layout.end {
-    style = Style { ..plain, reverse: at == desk.cursor.cord }
-    put_centered(edit frame, layout.x(at), 0, short_label(labels[at]), style)
-    put_centered(
-      edit frame,
-      layout.x(at),
-      frame.rows - 1,
-      short_value(desk.khipu.cords[at].value),
-      style,
-    )
+    (x, role) = (layout.x(at), role_of(desk, at))
+    is_at_cursor = at == desk.cursor.cord
+    style = Style {
+      ..role.style,
+      reverse: is_at_cursor and role is :bystander,
+      underline: is_at_cursor,
+    }
+
+    put_centered(edit frame, x, 0, short_label(labels[at]), style)
+    put_centered(edit frame, x, frame.rows - 1, short_value(desk.khipu.cords[at].value), style)
+    if role is not :bystander { frame.put(x - 1, 1, role.badge, role.style) }
   }
+}
+
+// A cord's part in the search. The badges tell the parts apart on a terminal without colors.
+table Role    | badge: Str | style: Style {
+  total       | " = "      | total_style
+  addend      | " + "      | addend_style
+  other_total | " Σ "      | other_total_style
+  bystander   | ""         | plain
+}
+
+fn role_of(desk: Desk, cord: Size) -> Role {
+  findings = desk.findings else return :bystander
+  shown = findings.current()
+  if shown.cord() == cord { return :total }
+  if shown.addends().any(term => term.cord == cord) { return :addend }
+  if findings.totals.has(cord) { :other_total } else { :bystander }
 }
 
 fn put_centered(edit frame: Frame, x: Int, row: Int, text: Str, style: Style) {

@@ -47,6 +47,15 @@ test "the picture scrolls to the cursor, and counts the cords out of view" {
   expect high.contains("▶ ●×9") and high.contains("×10^8") and high.contains("▼")
 }
 
+test "a search marks the total, its addends and the other totals" {
+  var desk = Desk.new(sketch("900 900 900 50 20 >9 30 7 37"))
+  desk.find_sums(:beside)
+  expect drawn(desk, 63, 12).lines()[..2] == [
+    "         P2     P3     P4     P5    P5s1    P6     P7     P8",
+    "◀ 1 ━━━━━┯━━━━━━┯━━━━━ = ━━━━ + ━━━━━━━━━━━ + ━━━━━┯━━━━━ Σ ━━━",
+  ]
+}
+
 type Extent = Int where 0 <= it <= 60
 
 test "any khipu can be drawn at any size" (khipu: Khipu, cord: u8, columns: Extent, rows: Extent) {

@@ -18,7 +18,7 @@ spec fn is_read_from(row: Row, khipu: Khipu) -> Bool {
   }
 }
 
-spec fn is_sound(found: Match, khipu: Khipu) -> Bool {
+pub spec fn is_sound(found: Match, khipu: Khipu) -> Bool {
   is_read_from(found.row.value, khipu)
     and sums.is_exact(found.row.values, found.sum)
     and sums.is_nontrivial(found.row.values, found.sum)
@@ -70,6 +70,11 @@ fn read_row(khipu: Khipu, cords: [Size]) -> Row {
 
 // The cord that equals the sum.
 pub fn Match.cord(self) -> Size { @row.cords[@sum.cord] }
+
+// The leftmost and rightmost of the cords that take part.
+pub fn Match.span(self) -> (Size, Size) {
+  (min(@cord(), @row.cords[@sum.first]), max(@cord(), @row.cords[@sum.last]))
+}
 
 pub fn Match.total(self) -> Term { @row.term(@sum.cord) }
 
