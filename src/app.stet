@@ -2,8 +2,10 @@
 import ./desk { Desk, Edit }
 import ./field { Field }
 import ./khipu { Khipu }
+import ./reading
+import ./sums { Reach }
 
-pub type Mode = browsing | choosing_turns | choosing_color(Field) | typing(Field)
+pub type Mode = browsing | choosing_turns | choosing_color(Field) | typing(Field) | listing_terms
 
 pub type SaveStatus = no_file | saving | saved | failed(Text)
 
@@ -39,6 +41,21 @@ pub fn App.undo(edit self) {
 
 pub fn App.redo(edit self) {
   @desk.redo() catch refusal { @notice = refusal.message }
+}
+
+pub fn App.find_sums(edit self, reach: Reach) {
+  @desk.find_sums(reach)
+  if @desk.findings is not none { return }
+
+  @notice = match reach {
+    :beside => "No sums beside their cords. F looks farther."
+    :anywhere => "No sums were found."
+  }
+
+  unknown = @desk.khipu.cords.count(cord => reading.value(cord.value) is none)
+  if unknown > 0 {
+    @notice.add(" Left out: {unknown.with_noun("unknown cord", "unknown cords")}.")
+  }
 }
 
 // Asks a question about the cord at the cursor, if there is one.

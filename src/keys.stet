@@ -19,6 +19,11 @@ pub fn move_cursor(edit app: App) {
   if ui.is_pressed(:down) { app.desk.go_down() }
 }
 
+pub fn search(edit app: App) {
+  if is_typed('f') { app.find_sums(:beside) }
+  if is_typed('F') { app.find_sums(:anywhere) }
+}
+
 pub fn transcribe(edit app: App) {
   if is_typed('p') { app.apply(:add_pendant) }
   if is_typed('b') { app.apply(:add_cord(:below)) }

@@ -4,6 +4,7 @@ import extra/tui { Run, Style }
 import ./app { App, SaveStatus }
 import ./desk { Desk }
 import ./field { Field }
+import ./findings_view
 import ./keys { is_typed }
 import ./palette { Dye }
 import ./picture
@@ -22,12 +23,16 @@ pub fn show(edit app: App) {
   })
 
   title_bar(app)
-  ui.canvas((edit frame) => picture.draw(edit frame, app.desk))
+  if app.mode is not :listing_terms {
+    ui.canvas((edit frame) => picture.draw(edit frame, app.desk))
+  }
+
   match app.mode {
     :browsing => browse(edit app)
     :choosing_turns => choose_turns(edit app)
     :choosing_color(field) => choose_color(edit app, field)
     :typing(field) => type_in(edit app, field)
+    :listing_terms => list_terms(edit app)
   }
 }
 
@@ -80,15 +85,29 @@ fn footer(app: App, first: Str, second: Str) {
 }
 
 fn browse(edit app: App) {
-  details(app.desk)
-  footer(
-    app,
-    "p pendant  b subsidiary  s single  l long  e figure-eight  c color  n note",
-    "d doubt  x broken  v value  u undo  q quit",
-  )
+  if app.desk.findings is some(findings) {
+    findings_view.summary(app.desk.khipu.value, findings, panel_height)
+    footer(app, findings_view.first_hints, findings_view.second_hints)
+    findings_view.step(edit app)
+  } else {
+    details(app.desk)
+    footer(
+      app,
+      "p pendant  b subsidiary  s single  l long  e figure-eight  c color  n note",
+      "d doubt  x broken  v value  f find sums  u undo  q quit",
+    )
+    keys.transcribe(edit app)
+  }
+
   keys.move_cursor(edit app)
-  keys.transcribe(edit app)
+  keys.search(edit app)
   if is_typed('q') { ui.quit() }
+}
+
+fn list_terms(edit app: App) {
+  findings_view.every_term(app.desk.khipu.value, app.desk.findings else panic("a match is open"))
+  footer(app, "↑↓ scroll", "Esc back")
+  if ui.is_pressed(:escape) or is_typed('q') { app.mode = :browsing }
 }
 
 fn details(desk: Desk) {

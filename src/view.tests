@@ -122,6 +122,40 @@ test "a long knot can have more than nine turns" {
   expect after("", ["plt12\r"]).first().clusters == [Cluster { knots: [:long(12)] }]
 }
 
+test "a search steps through its matches, with their arithmetic" {
+  first = after("50 20 30 7 37", ["f"]).screen
+  for part in ["Possible sum 1 of 2", "P1 = P2 + P3", "50 = 20 + 30", "may be a coincidence"] {
+    expect first.contains(part)
+  }
+
+  second = after("50 20 30 7 37", [each("fn", "f\t", "fp", "f\x1b[Z")]).screen
+  expect second.contains("Possible sum 2 of 2") and second.contains("37 = 30 + 7")
+}
+
+test "a match says which shaky readings it rests on" {
+  expect after("51 20? 30", ["v50\rf"]).screen.contains("rests on P1 (overruled), P2 (doubted).")
+}
+
+test "a search that finds nothing says what it left out" {
+  expect after("50 20 0x 30", ["f"]).screen.contains("F looks farther. Left out: 1 unknown cord.")
+  expect after("", ["F"]).screen.contains("No sums were found.")
+  expect after("50 7 20 30", ["F"]).screen.contains("50 = 20 + 30")
+}
+
+test "no key edits the khipu while matches are shown" {
+  expect after("50 20 30", ["fpsxX{backspace}"]).khipu() == sketch("50 20 30")
+  expect after("50 20 30", ["f", escape, "xf"]).screen.contains("No sums")
+}
+
+test "a long sum says how many terms don't fit, and Enter lists them all" {
+  cords = "400" + " 10".repeat(39) + " 10?"
+  summary = after(cords, ["f"]).screen
+  expect summary.contains("400 = {"10 + ".repeat(11)}(29 more terms)")
+
+  listed = after(cords, ["f\r", "\x1b[F"]).screen
+  expect listed.contains("+  10  P41  doubted") and listed.contains("= 400  P1")
+}
+
 test "no keys break the screen" (choices: List<u8>, columns: u8, rows: u8) {
   var sitting = after("50 >2 20 30 7x", [])
   sitting.session.resize((columns / 2, rows / 4))

@@ -1,0 +1,83 @@
+// Shows one match at a time, with its arithmetic.
+import extra/term_ui as ui
+import extra/tui { Style }
+import ./app { App }
+import ./desk { Findings }
+import ./keys { is_typed }
+import ./khipu { Khipu }
+import ./reading
+import ./search { Match, Term }
+
+pub const first_hints = "n next  p previous  Enter every term  ←→ look around"
+pub const second_hints = "Esc back to transcribing  f search beside  F search anywhere  q quit"
+
+pub fn summary(khipu: Khipu, findings: Findings, height: ui.Length) {
+  (found, labels) = (findings.current(), khipu.labels())
+  ui.panel(heading(findings), height: height, () => ui.with_size((columns, _) => {
+    ui.label(equation(found, columns, term => copy labels[term.cord]))
+    ui.label(equation(found, columns, term => "{term.value}"), style: Style { bold: true })
+    ui.label(caution(khipu, found, labels), style: Style { color: :yellow })
+  }))
+}
+
+fn heading(findings: Findings) -> Text {
+  scope = match findings.reach {
+    :beside => "runs beside their cords"
+    :anywhere => "runs anywhere in the row"
+  }
+
+  "Possible sum {findings.index + 1} of {findings.matches.size} · {scope}"
+}
+
+// An equation that's too long leaves out whole terms and says how many, so it never looks complete.
+fn equation(found: Match, columns: Size, name: fn(Term) -> Text) -> Text {
+  names = found.addends().map(term => name(term))
+  var text = "{name(found.total())} = "
+  whole = text + names.join(" + ")
+  if whole.size <= columns { return whole }
+
+  var shown = 0
+  while text.size + names[shown].size + " + ({names.size} more terms)".size <= columns {
+    text.add("{names[shown]} + ")
+    shown += 1
+  }
+
+  text + "({(names.size - shown).with_noun("more term", "more terms")})"
+}
+
+fn caveat_words(khipu: Khipu, term: Term) -> Text {
+  reading.caveats(khipu.cords[term.cord].value).map(caveat => caveat.text).join(", ")
+}
+
+fn caution(khipu: Khipu, found: Match, labels: [Text]) -> Text {
+  var terms = found.addends()
+  terms.insert(0, found.total())
+  weak = terms.filter_map(term => {
+    words = caveat_words(khipu, term)
+    if words.is_empty() { none } else { "{labels[term.cord]} ({words})" }
+  })
+
+  if weak.is_empty() { return "The sum is exact, but it may be a coincidence." }
+  "It may be a coincidence, and rests on {weak.join(", ")}."
+}
+
+pub fn step(edit app: App) {
+  if is_typed('n') or ui.is_pressed(:tab) { app.desk.step_findings(1) }
+  if is_typed('p') or ui.is_pressed(:tab, mods: :shift) { app.desk.step_findings(-1) }
+  if ui.is_pressed(:enter) { app.mode = :listing_terms }
+  if ui.is_pressed(:escape) { app.desk.close_findings() }
+}
+
+// Lists a match of any length, as a column to add up.
+pub fn every_term(khipu: Khipu, findings: Findings) {
+  (found, labels) = (findings.current(), khipu.labels())
+  terms = found.addends() + [found.total()]
+  width = "{found.total().value}".size
+  ui.panel(heading(findings), height: :fill, () => ui.scroll_list("terms", terms.size, at => {
+    term = terms[at]
+    sign = if at == 0 { " " } else if at == terms.size - 1 { "=" } else { "+" }
+    ui.label(
+      "{sign} {"{term.value}".pad_start(width)}  {labels[term.cord]}  {caveat_words(khipu, term)}"
+    )
+  }))
+}
