@@ -78,6 +78,9 @@ pub fn Desk.go_down(edit self) {
 }
 
 pub fn Desk.apply(edit self, change: Edit) {
+  // No edit takes the label off an invented khipu, or puts it on a real one.
+  claim @khipu.is_invented == old @khipu.is_invented
+
   var khipu = copy @khipu.value
   cord = apply_to(edit khipu, @cursor, change)
   if khipu == @khipu.value { return }

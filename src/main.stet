@@ -1,4 +1,4 @@
-// khipu [FILE]
+// khipu [--sample] [FILE]
 //
 // Records the cords and knots of a khipu on the whole terminal, and saves each change in FILE.
 import cli
@@ -9,12 +9,16 @@ import extra/term_ui as ui
 import ./app { App }
 import ./file_format
 import ./khipu { Khipu }
+import ./sample
 import ./storage { Storage }
 import ./view
 
 // Records the cords and knots of a khipu, and looks for sums. Each change is saved in FILE, which
 // is khipu.json unless you name another.
-data Options { file: cli.File? }
+data Options {
+  file: cli.File?,
+  sample: Bool,  // start from an invented khipu, in invented-sample.json unless you name a FILE
+}
 
 Options is cli.Cli { file as "FILE" }
 
@@ -75,9 +79,15 @@ fn rescue(khipu: Khipu) -> u8 {
 
 fn main() -> u8 {
   options = cli.read<Options>("khipu") catch e { return cli.report(e) }
-  path: Path = options.file?.path() else "khipu.json"
-  (opened, khipu) = storage.open(path, Khipu.new()) catch e {
+  usual_path: Path = if options.sample { "invented-sample.json" } else { "khipu.json" }
+  path = options.file?.path() else usual_path
+  fresh = if options.sample { sample.invented() } else { Khipu.new() }
+  (opened, khipu) = storage.open(path, fresh) catch e {
     return io.report(1, "khipu: can't open {path.display()}: {e}")
+  }
+
+  if options.sample and not khipu.is_invented {
+    return io.report(1, "khipu: {path.display()} holds another khipu, so the sample can't go there")
   }
 
   var state = State { app: App.new(khipu), storage: opened }

@@ -116,6 +116,26 @@ test "work that no file can take is printed" with scenarios {
   })
 }
 
+test "the sample is still labeled after it's retitled and reopened" with scenarios {
+  scenarios.run(main, autostart: false, () => {
+    first = start("--sample")
+    press(first, "T\x15{"A real one ".repeat(9)}\r", "saved")
+    expect quit(first) == 0
+
+    shown = screen(start(each("--sample", "invented-sample.json")))
+    expect shown.contains("INVENTED SAMPLE") and shown.contains("A real one")
+  })
+}
+
+test "the sample doesn't replace a real khipu" with scenarios {
+  scenarios.run(main, autostart: false, () => {
+    write_file("k.json", file_format.encode(sketch("5")))
+    expect run_command("--sample k.json", has_terminal: true).exit_code == 1
+      and holds("k.json", "5")
+    expect not screen(start("k.json")).contains("INVENTED")
+  })
+}
+
 test "it says so if there's no terminal" with scenarios {
   scenarios.run(main, autostart: false, () => {
     outcome = run_command("")

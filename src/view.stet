@@ -40,6 +40,10 @@ fn title_bar(app: App) {
   khipu = app.desk.khipu
   title: Str = if khipu.title.is_empty() { "Untitled khipu" } else { khipu.title }
   ui.row(gap: 1, () => {
+    if khipu.is_invented {
+      ui.label(" INVENTED SAMPLE ", style: Style { color: :yellow, bold: true, reverse: true })
+    }
+
     heading: List<Run> = [
       Run { text: title, style: Style { bold: true } },
       Run { text: "  {on_one_line(khipu.note)}", style: Style { dim: true } },
@@ -124,6 +128,7 @@ fn details(desk: Desk) {
 fn welcome() {
   ui.panel("A bare main cord", height: panel_height, () => {
     ui.text("Press p to hang the first pendant. The arrows choose a cord and a position on it.")
+    ui.text("To look at an invented khipu first, quit and start again with --sample.")
   })
 }
 
