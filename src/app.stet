@@ -5,7 +5,13 @@ import ./khipu { Khipu }
 import ./reading
 import ./sums { Reach }
 
-pub type Mode = browsing | choosing_turns | choosing_color(Field) | typing(Field) | listing_terms
+pub type Mode =
+  | browsing
+  | choosing_turns
+  | choosing_color(Field)
+  | typing(Field)
+  | listing_terms
+  | help
 
 pub type SaveStatus = no_file | saving | saved | failed(Text)
 

@@ -5,6 +5,7 @@ import ./app { App, SaveStatus }
 import ./desk { Desk }
 import ./field { Field }
 import ./findings_view
+import ./help
 import ./keys { is_typed }
 import ./palette { Dye }
 import ./picture
@@ -23,7 +24,7 @@ pub fn show(edit app: App) {
   })
 
   title_bar(app)
-  if app.mode is not :listing_terms {
+  if app.mode is not :listing_terms | :help {
     ui.canvas((edit frame) => picture.draw(edit frame, app.desk))
   }
 
@@ -33,6 +34,7 @@ pub fn show(edit app: App) {
     :choosing_color(field) => choose_color(edit app, field)
     :typing(field) => type_in(edit app, field)
     :listing_terms => list_terms(edit app)
+    :help => read_help(edit app)
   }
 }
 
@@ -98,20 +100,30 @@ fn browse(edit app: App) {
     footer(
       app,
       "p pendant  b subsidiary  s single  l long  e figure-eight  c color  n note",
-      "d doubt  x broken  v value  f find sums  u undo  q quit",
+      "d doubt  x broken  v value  f find sums  u undo  ? all keys  q quit",
     )
     keys.transcribe(edit app)
   }
 
   keys.move_cursor(edit app)
   keys.search(edit app)
+  if is_typed('?') { app.mode = :help }
   if is_typed('q') { ui.quit() }
 }
 
 fn list_terms(edit app: App) {
   findings_view.every_term(app.desk.khipu.value, app.desk.findings else panic("a match is open"))
-  footer(app, "↑↓ scroll", "Esc back")
-  if ui.is_pressed(:escape) or is_typed('q') { app.mode = :browsing }
+  page_footer(edit app)
+}
+
+fn read_help(edit app: App) {
+  help.show()
+  page_footer(edit app)
+}
+
+fn page_footer(edit app: App) {
+  ui.styled_text(hint_runs("↑↓ scroll  Esc back"), wraps: false)
+  if ui.is_pressed(:escape) or is_typed('q') or is_typed('?') { app.mode = :browsing }
 }
 
 fn details(desk: Desk) {

@@ -156,6 +156,16 @@ test "a long sum says how many terms don't fit, and Enter lists them all" {
   expect listed.contains("+  10  P41  doubted") and listed.contains("= 400  P1")
 }
 
+test "the help lists every letter that does something" {
+  page = after("5", ["?"]).screen
+  for event in after("5", []).session.active_events() {
+    if event is :key(:char(letter), :plain) and letter != '?' { expect page.contains(" {letter} ") }
+  }
+
+  expect after("5", ["?", "\x1b[F"]).screen.contains("never saved.")
+  expect after("5", ["?", escape]).screen.contains("Proposed value 5")
+}
+
 test "no keys break the screen" (choices: List<u8>, columns: u8, rows: u8) {
   var sitting = after("50 >2 20 30 7x", [])
   sitting.session.resize((columns / 2, rows / 4))
