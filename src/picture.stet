@@ -47,8 +47,11 @@ fn Layout.new(desk: Desk, columns: Size, body_rows: Size) -> Layout {
   first = max(min(first_in_view(desk, in_view), khipu.cords.size - in_view), 0)
   tallest = khipu.cords.map(cord => cord.observed.clusters.size).max() else 0
   positions = max(max(tallest, cursor.position + 1), min_positions)
-  bands_top = max(khipu.cords.map(cord => cord.depth).max() else 0, 1)
-  band_height = ((body_rows - bands_top) / positions).clamp(2, max_band_height)
+  branch_rows = max(khipu.cords.map(cord => cord.depth).max() else 0, 1)
+  band_height = ((body_rows - branch_rows) / positions).clamp(2, max_band_height)
+
+  // Rows that are left over lengthen the bare top of each cord.
+  bands_top = max(body_rows - positions * band_height, branch_rows)
   cursor_bottom = bands_top + (positions - cursor.position) * band_height
   Layout {
     first,
@@ -91,7 +94,10 @@ pub fn draw(edit frame: Frame, desk: Desk) {
   fill(edit body)
 
   draw_dividers(edit body, layout)
-  for at in layout.first..layout.end { draw_cord(edit body, layout, at, khipu.cords[at].value) }
+  for at in layout.first..layout.end {
+    draw_cord(edit body, layout, at, khipu.cords[at].value, role_of(desk, at).style)
+  }
+
   draw_branches(edit body, layout, khipu)
   draw_gutter(edit body, layout, desk.cursor)
   if not khipu.cords.is_empty() {
@@ -146,7 +152,7 @@ pub fn place_value(position: Size) -> Text {
   if position <= 3 { "×1" + "0".repeat(position) } else { "×10^{position}" }
 }
 
-fn draw_cord(edit body: Frame, layout: Layout, at: Size, cord: Cord) {
+fn draw_cord(edit body: Frame, layout: Layout, at: Size, cord: Cord, knot_style: Style) {
   (x, observed) = (layout.x(at), cord.observed)
   strand = if observed.is_unreadable { "▒" } else { "│" }
   for row in max(layout.branch_row(cord.depth) + 1, 0)..min(layout.end_row(), body.rows) {
@@ -163,7 +169,7 @@ fn draw_cord(edit body: Frame, layout: Layout, at: Size, cord: Cord) {
   for position, cluster in observed.clusters {
     lines = cluster_lines(cluster, layout.band_height - 1)
     top = layout.band_top(position) + (layout.band_height - 1 - lines.size) / 2
-    for row, line in lines { body.put(x, top + row, line, plain) }
+    for row, line in lines { body.put(x, top + row, line, knot_style) }
     if cluster.is_doubtful { body.put(x - 1, layout.band_middle(position), "?", warning) }
   }
 }

@@ -25,6 +25,11 @@ test "pendants hang from the main cord, and subsidiaries branch from them" {
     """
 }
 
+test "the cords reach down to their values at any height" {
+  rows = each(10..50)
+  expect drawn(Desk.new(sketch("5")), 20, rows).lines()[rows - 2].contains("╵")
+}
+
 test "a tall screen shows each knot" {
   expect drawn(Desk.new(sketch("990")), 20, 40).count("●") == 18
 }
