@@ -14,3 +14,17 @@
 5. Reading, overruling and searching never change what I recorded.
 6. Every knot, doubt and note comes back as I entered it, and a save never destroys a file that I didn't mean it to.
 7. The sample is always labeled as invented.
+
+## Other rules
+- A position whose knots come to more than nine isn't carried. The cord is unknown until it's overruled.
+- A cord with no knots reads as zero, and so does one that was just added.
+- A doubt doesn't make a cord unknown. The cord can be in a match, which then names it.
+- Unconventional knots, such as a long knot in the tens, are still read, and the cord is marked as unusual.
+- An overrule stays in force when the cord's knots change, until it's cleared.
+- A run may pass over cords of zero, and a run that has only zeros between it and its cord counts as beside it.
+- While matches are shown, no key edits the khipu.
+- Labels such as P2s1 follow from where a cord hangs, so adding or removing a cord renumbers those after it.
+- Undo goes back to the start of the session, and isn't saved. Nor is text that hasn't been accepted with Enter.
+- A file is made at the first change. One that's damaged, or has a field that this version doesn't know, is refused and left alone.
+- `--sample` reopens a sample that was changed, and refuses a file that holds a khipu which isn't invented.
+- The exit code is 0 after `q`, 130 after Ctrl-C, 2 for a wrong option, and 1 if the file can't be opened or saved or there's no terminal.

@@ -139,7 +139,7 @@ fn details(desk: Desk) {
 
 fn welcome() {
   ui.panel("A bare main cord", height: panel_height, () => {
-    ui.text("Press p to hang the first pendant. The arrows choose a cord and a position on it.")
+    ui.text("Press p to hang the first pendant. Arrows choose a cord and a position.")
     ui.text("To look at an invented khipu first, quit and start again with --sample.")
   })
 }
