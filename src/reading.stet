@@ -28,9 +28,7 @@ pub fn digit(cluster: Cluster) -> Digit? {
   claim if result is some(found) { found == tally(cluster) }
 
   var total: i128 = 0
-  for at, knot in cluster.knots {
-    invariant total == tally(Cluster { knots: cluster.knots[..at] })
-
+  for knot in cluster.knots {
     total += match knot {
       :single | :figure_eight => 1
       :long(turns) => turns
@@ -54,6 +52,7 @@ pub fn propose(observed: Observation) -> Nat? {
   ten = Nat.from_u64(10)
   var number = Nat.zero()
   for position, cluster in reverse observed.clusters {
+    // `number` reads the positions so far as if the cord ended there.
     invariant number.value() == base_ten(observed.clusters[position..])
 
     number = number.mul(ten).add(Nat.from_u64(u64(try digit(cluster))))

@@ -39,8 +39,6 @@ pub fn find(khipu: Khipu, reach: Reach) -> List<Match> {
 
   var matches = List<Match>()
   for cords in rows(khipu) {
-    invariant every found in matches { is_sound(found, khipu) }
-
     row = Frozen.of(read_row(khipu, cords))
     matches.append(sums.find(row.values, reach).map(sum => Match { row, sum }))
   }

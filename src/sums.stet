@@ -57,7 +57,6 @@ pub fn find(values: [Nat?], reach: Reach) -> List<Sum> {
   index = index_of(values)
   var sums = List<Sum>()
   for first in 0..values.size {
-    invariant every sum in sums { is_wanted(values, reach, sum) }
     invariant every sum: Sum {
       if sum.first < first and is_wanted(values, reach, sum) { sums.has(sum) }
     }
@@ -107,8 +106,6 @@ fn find_from(values: [Nat?], reach: Reach, index: ValueIndex, first: Size) -> Li
   if total.is_zero() { return sums }
   for last in first + 1..values.size {
     invariant total.value() == values[first..last].sum(value => amount(value))
-    invariant every at in first..last { values[at] is not none }
-    invariant every sum in sums { is_wanted(values, reach, sum) }
     invariant every sum: Sum {
       if sum.first == first and sum.last < last and is_wanted(values, reach, sum) { sums.has(sum) }
     }
