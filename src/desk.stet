@@ -81,6 +81,12 @@ pub fn Desk.apply(edit self, change: Edit) {
   // No edit takes the label off an invented khipu, or puts it on a real one.
   claim @khipu.is_invented == old @khipu.is_invented
 
+  // An overrule leaves every observation as it was.
+  claim if change is :overrule(_) {
+    @khipu.cords.size == old @khipu.cords.size
+      and every at, cord in old @khipu.cords { @khipu.cords[at].observed == cord.observed }
+  }
+
   var khipu = copy @khipu.value
   cord = apply_to(edit khipu, @cursor, change)
   if khipu == @khipu.value { return }
