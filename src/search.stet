@@ -12,6 +12,34 @@ pub data Match { row: Frozen<Row>, sum: Sum }
 // A cord in a match, and the value that it was counted as.
 pub data Term { cord: Size, value: Nat }
 
+// The two cords hang from the same cord. They're equally deep, and no cord between them is closer
+// to the main cord, as another parent would be.
+pub spec fn are_neighbors(khipu: Khipu, one: Int, other: Int) -> Bool {
+  0 <= one < khipu.cords.size
+    and 0 <= other < khipu.cords.size
+    and khipu.cords[one].depth == khipu.cords[other].depth
+    and every at, cord in khipu.cords {
+      if one < at < other or other < at < one { cord.depth >= khipu.cords[one].depth }
+    }
+}
+
+// These are one cord and all of its neighbors before `end`, from left to right.
+spec fn is_row_up_to(cords: [Size], khipu: Khipu, end: Int) -> Bool {
+  not cords.is_empty()
+    and (every left in 0..cords.size {
+      every right in left + 1..cords.size { cords[left] < cords[right] }
+    })
+    and (every cord in cords { cord < end and are_neighbors(khipu, cords[0], cord) })
+    and every cord in 0..end {
+      if are_neighbors(khipu, cords[0], cord) { cords.has(cord) }
+    }
+}
+
+// These are all of the cords that hang from one cord, whatever their condition.
+pub spec fn is_row(cords: [Size], khipu: Khipu) -> Bool {
+  is_row_up_to(cords, khipu, khipu.cords.size)
+}
+
 spec fn is_read_from(row: Row, khipu: Khipu) -> Bool {
   row.values.size == row.cords.size and every at, cord in row.cords {
     cord < khipu.cords.size and row.values[at] == reading.value(khipu.cords[cord].value)
@@ -19,7 +47,8 @@ spec fn is_read_from(row: Row, khipu: Khipu) -> Bool {
 }
 
 pub spec fn is_sound(found: Match, khipu: Khipu) -> Bool {
-  is_read_from(found.row.value, khipu)
+  is_row(found.row.cords, khipu)
+    and is_read_from(found.row.value, khipu)
     and sums.is_exact(found.row.values, found.sum)
     and sums.is_nontrivial(found.row.values, found.sum)
 }
@@ -37,6 +66,15 @@ pub fn find(khipu: Khipu, reach: Reach) -> List<Match> {
     }
   }
 
+  // Nor does a run skip over one.
+  claim every found in result {
+    every at in found.row.cords[found.sum.first]..=found.row.cords[found.sum.last] {
+      if are_neighbors(khipu, found.row.cords[found.sum.cord], at) {
+        not khipu.cords[at].observed.is_broken and not khipu.cords[at].observed.is_unreadable
+      }
+    }
+  }
+
   var matches = List<Match>()
   for cords in rows(khipu) {
     row = Frozen.of(read_row(khipu, cords))
@@ -47,11 +85,26 @@ pub fn find(khipu: Khipu, reach: Reach) -> List<Match> {
   matches
 }
 
+// A row at this depth that the cords from `end` on can still join.
+spec fn is_open_row(cords: [Size], khipu: Khipu, depth: Int, end: Int) -> Bool {
+  is_row_up_to(cords, khipu, end)
+    and khipu.cords[cords[0]].depth == depth
+    and every at, cord in khipu.cords {
+      if cords[0] < at < end { cord.depth >= depth }
+    }
+}
+
 // Groups the cords by the cord that they hang from.
 fn rows(khipu: Khipu) -> List<List<Size>> {
+  claim every cords in result { is_row(cords, khipu) }
+
   var finished = List<List<Size>>(), open = List<List<Size>>()
   for at, cord in khipu.cords {
     // `open` has a row for each depth down to the previous cord's.
+    invariant open.size == if at == 0 { 0 } else { khipu.cords[at - 1].depth + 1 }
+    invariant every depth, cords in open { is_open_row(cords, khipu, depth, at) }
+    invariant every cords in finished { is_row(cords, khipu) }
+
     if cord.depth == open.size { open.push([]) }
     finished.append(open.split_off(cord.depth + 1))
     open[cord.depth].push(at)

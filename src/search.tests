@@ -1,3 +1,4 @@
+import ./khipu { Cluster, Observation }
 import ./sketch { sketch }
 
 fn equations(khipu: Khipu, reach: Reach = :beside) -> List<Text> {
@@ -52,4 +53,17 @@ test "a row has all the cords with one parent, in order" (depths: List<Depth>) {
   }
 
   expect rows(khipu).sorted() == by_parent.values().sorted()
+}
+
+test "an unknown cord is never stepped over, however it came to be unknown" {
+  var khipu = sketch("50 20 0 30")
+  expect equations(khipu) == ["P1 50 = P2 20 + P3 0 + P4 30"]
+  match each("broken", "unreadable", "overfull", "overruled") {
+    "broken" => khipu.observe(2, Observation { is_broken: true })
+    "unreadable" => khipu.observe(2, Observation { is_unreadable: true })
+    "overfull" => khipu.observe(2, Observation { clusters: [Cluster { knots: [:long(10)] }] })
+    else => khipu.overrule(2, :unknown)
+  }
+
+  expect equations(khipu, each(Reach.all)).is_empty()
 }
