@@ -53,9 +53,33 @@ pub spec fn is_sound(found: Match, khipu: Khipu) -> Bool {
     and sums.is_nontrivial(found.row.values, found.sum)
 }
 
+pub spec fn is_wanted(found: Match, khipu: Khipu, reach: Reach) -> Bool {
+  is_sound(found, khipu) and sums.is_wanted(found.row.values, reach, found.sum)
+}
+
+// None of the cords that hang beside the match's own, from one end of its run to the other, is
+// broken or unreadable.
+pub spec fn passes_no_damage(found: Match, khipu: Khipu) -> Bool {
+  every at in found.row.cords[found.sum.first]..=found.row.cords[found.sum.last] {
+    if are_neighbors(khipu, found.row.cords[found.sum.cord], at) {
+      not khipu.cords[at].observed.is_broken and not khipu.cords[at].observed.is_unreadable
+    }
+  }
+}
+
+proof fn skips_none(found: Match, khipu: Khipu) {
+  require is_sound(found, khipu)
+  claim passes_no_damage(found, khipu)
+}
+
 // Returns the matches from left to right.
 pub fn find(khipu: Khipu, reach: Reach) -> List<Match> {
-  claim every found in result { is_sound(found, khipu) }
+  claim every found in result { is_wanted(found, khipu, reach) }
+
+  // No sum is missed, in any row.
+  claim every wanted: Match {
+    if is_wanted(wanted, khipu, reach) { result.has(wanted) }
+  }
 
   // No damaged cord is a match's total, or is anywhere in its run.
   claim every found in result {
@@ -67,17 +91,24 @@ pub fn find(khipu: Khipu, reach: Reach) -> List<Match> {
   }
 
   // Nor does a run skip over one.
-  claim every found in result {
-    every at in found.row.cords[found.sum.first]..=found.row.cords[found.sum.last] {
-      if are_neighbors(khipu, found.row.cords[found.sum.cord], at) {
-        not khipu.cords[at].observed.is_broken and not khipu.cords[at].observed.is_unreadable
-      }
-    }
-  }
+  claim every found in result { passes_no_damage(found, khipu) } by { skips_none(found, khipu) }
 
   var matches = List<Match>()
-  for cords in rows(khipu) {
+  all_rows = rows(khipu)
+  for done, cords in all_rows {
+    // The prover would find this by itself, but only after a long search.
+    invariant every found in matches { is_wanted(found, khipu, reach) }
+    invariant every wanted: Match {
+      if is_wanted(wanted, khipu, reach) and all_rows[..done].has(wanted.row.cords) {
+        matches.has(wanted)
+      }
+    }
+
     row = Frozen.of(read_row(khipu, cords))
+    prove every wanted: Match {
+      if is_wanted(wanted, khipu, reach) and wanted.row.cords == cords { wanted.row == row }
+    }
+
     matches.append(sums.find(row.values, reach).map(sum => Match { row, sum }))
   }
 
@@ -97,6 +128,9 @@ spec fn is_open_row(cords: [Size], khipu: Khipu, depth: Int, end: Int) -> Bool {
 // Groups the cords by the cord that they hang from.
 fn rows(khipu: Khipu) -> List<List<Size>> {
   claim every cords in result { is_row(cords, khipu) }
+  claim every cords: List<Size> {
+    if is_row(cords, khipu) { result.has(cords) }
+  }
 
   var finished = List<List<Size>>(), open = List<List<Size>>()
   for at, cord in khipu.cords {
@@ -104,13 +138,32 @@ fn rows(khipu: Khipu) -> List<List<Size>> {
     invariant open.size == if at == 0 { 0 } else { khipu.cords[at - 1].depth + 1 }
     invariant every depth, cords in open { is_open_row(cords, khipu, depth, at) }
     invariant every cords in finished { is_row(cords, khipu) }
+    invariant every done in 0..at { (finished + open).any(cords => cords.has(done)) }
 
     if cord.depth == open.size { open.push([]) }
     finished.append(open.split_off(cord.depth + 1))
     open[cord.depth].push(at)
   }
 
+  prove every cords: List<Size> {
+    if is_row(cords, khipu) { (finished + open).has(cords) }
+  } by {
+    if (finished + open).first_where(row => row.has(cords[0])) is some(row) {
+      rows_do_not_overlap(cords, row, khipu)
+    }
+  }
+
   finished + open
+}
+
+proof fn rows_do_not_overlap(one: [Size], other: [Size], khipu: Khipu) {
+  require is_row(one, khipu), is_row(other, khipu), other.has(one[0])
+  claim one == other
+
+  prove every cord in one { other.has(cord) }
+  prove every cord in other { one.has(cord) }
+
+  same_members_sorted(one, other, (left, right) => left < right)
 }
 
 fn read_row(khipu: Khipu, cords: [Size]) -> Row {
