@@ -1,4 +1,6 @@
 // Searches a whole khipu for sums. A cord's neighbors are the cords that hang from the same cord.
+part search_terms
+
 import big { Nat }
 import ./khipu { Khipu }
 import ./reading
@@ -184,8 +186,12 @@ pub fn Match.total(self) -> Term { @row.term(@sum.cord) }
 
 // The cords that are added up, from left to right.
 pub fn Match.addends(self) -> List<Term> {
+  claim if is_in_row(self) { lists_run(result, self, @sum.last + 1) }
+
   var terms = List<Term>()
   for at in @sum.first..=@sum.last {
+    invariant if is_in_row(self) { lists_run(terms, self, at) }
+
     if at != @sum.cord { terms.push(@row.term(at)) }
   }
 

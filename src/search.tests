@@ -67,3 +67,12 @@ test "an unknown cord is never stepped over, however it came to be unknown" {
 
   expect equations(khipu, each(Reach.all)).is_empty()
 }
+
+test "a cord is left out of its own run, wherever it hangs in it" {
+  place = each(0..=4)
+  var values = [11, 12, 13, 14].map(value => "{value}")
+  values.insert(place, "50")
+  [found] = find(sketch(values.join(" ")), :beside) else panic("there's one match")
+  expect found.cord() == place
+  expect found.addends().map(term => "{term.value}") == ["11", "12", "13", "14"]
+}
