@@ -1,6 +1,8 @@
 // The khipu that's being worked on, with the cursor and the history for undo. This module knows
 // nothing about keys or the screen.
-import ./khipu { Khipu, Knot, Observation, Overrule, Placement }
+part desk_edits
+
+import ./khipu { Cluster, Cord, Khipu, Knot, Observation, Overrule, Placement }
 import ./search { Match }
 import ./sums { Reach }
 
@@ -87,6 +89,14 @@ pub fn Desk.apply(edit self, change: Edit) {
       and every at, cord in old @khipu.cords { @khipu.cords[at].observed == cord.observed }
   }
 
+  // An edit changes what it names, and nothing else. One that's refused changes nothing.
+  claim fails == is_refused(old @khipu.value, old @cursor, change)
+  claim if succeeds {
+    is_edited(old @khipu.value, @khipu.value, old @cursor, change, @cursor.cord)
+  } else {
+    identical(self, old self)
+  }
+
   var khipu = copy @khipu.value
   cord = apply_to(edit khipu, @cursor, change)
   if khipu == @khipu.value { return }
@@ -136,6 +146,9 @@ fn Desk.switch_to(edit self, take version: Version) -> Version {
 
 // Returns the cord that the cursor belongs on afterward.
 fn apply_to(edit khipu: Khipu, cursor: Cursor, change: Edit) -> Size {
+  claim fails == is_refused(old khipu, cursor, change)
+  claim if succeeds { is_edited(old khipu, khipu, cursor, change, result) }
+
   at = cursor.cord
   match change {
     :title(text) => khipu.title = text
@@ -155,6 +168,9 @@ fn apply_to(edit khipu: Khipu, cursor: Cursor, change: Edit) -> Size {
 }
 
 fn marked(take observed: Observation, position: Size, mark: Mark) -> Observation {
+  claim fails == (mark is :untie and seen_at(old observed, position).knots.is_empty())
+  claim if succeeds { is_marked(old observed, result, position, mark) }
+
   match mark {
     :tie(knot) => observed.change_cluster(position, cluster => cluster.knots.push(knot))
     :untie => {

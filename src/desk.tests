@@ -23,6 +23,17 @@ test "knots are tied and untied at the cursor, in order" {
     == [Cluster {}, Cluster { knots: [:long(3), :single] }]
 }
 
+test "a doubt, a note and an overrule outlast changes to the cord's knots and color" {
+  var desk = Desk.new(sketch("5"))
+  desk.apply(:overrule(:number("7")))
+  for mark in [Mark.toggle_position_doubt, :note("frayed"), :untie, :color("red")] {
+    desk.apply(:mark(mark))
+  }
+
+  observed = Observation { color: "red", clusters: [Cluster { is_doubtful: true }], note: "frayed" }
+  expect desk.khipu.cords[0].value == Cord { depth: 0, observed, overrule: :number("7") }
+}
+
 test "what can't be done is refused" {
   var desk = Desk.new(Khipu.new())
   expect desk.apply(each(Edit.remove_cord, :add_cord(:below), :mark(:untie))) fails :no_cord
