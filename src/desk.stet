@@ -65,8 +65,16 @@ pub type Desk {
   claim if @findings is some(findings) {
     every found in findings.matches.value { search.is_sound(found, @khipu.value) }
   }
+  // Moving the cursor, searching and stepping change neither the record nor its history.
+  claim every method except [apply, undo, redo, switch_to] {
+    @khipu == old @khipu and @past == old @past and @future == old @future
+  }
+  // Undo and redo can't reach a version that's labeled differently.
+  claim every version in @past + @future { version.khipu.is_invented == @khipu.is_invented }
 
 pub fn Desk.new(take khipu: Khipu) -> Desk { Desk { khipu: Frozen.of(khipu) } }
+
+spec fn Desk.version(self) -> Version { Version { khipu: @khipu, cursor: @cursor } }
 
 // The cursor stops at each end of the main cord.
 pub fn Desk.go_to_cord(edit self, cord: Int) { @cursor.cord = nearest_cord(@khipu.value, cord) }
@@ -97,6 +105,13 @@ pub fn Desk.apply(edit self, change: Edit) {
     identical(self, old self)
   }
 
+  // Whatever it replaces is kept for undo.
+  claim if @khipu == old @khipu {
+    identical(self, old self)
+  } else {
+    @past == old @past + [old @version()] and @future.is_empty()
+  }
+
   var khipu = copy @khipu.value
   cord = apply_to(edit khipu, @cursor, change)
   if khipu == @khipu.value { return }
@@ -106,11 +121,25 @@ pub fn Desk.apply(edit self, change: Edit) {
 }
 
 pub fn Desk.undo(edit self) {
+  claim fails == (old @past).is_empty()
+  claim if succeeds {
+    @past + [@version()] == old @past and @future == old @future + [old @version()]
+  } else {
+    identical(self, old self)
+  }
+
   earlier = @past.pop() else fail Refusal.nothing_to_undo
   @future.push(@switch_to(earlier))
 }
 
 pub fn Desk.redo(edit self) {
+  claim fails == (old @future).is_empty()
+  claim if succeeds {
+    @future + [@version()] == old @future and @past == old @past + [old @version()]
+  } else {
+    identical(self, old self)
+  }
+
   later = @future.pop() else fail Refusal.nothing_to_redo
   @past.push(@switch_to(later))
 }
@@ -119,6 +148,12 @@ pub fn Desk.redo(edit self) {
 pub fn Desk.find_sums(edit self, reach: Reach) {
   // Searching changes nothing that was recorded.
   claim @khipu == old @khipu
+
+  // The desk holds all of the sums that were asked for, and no others.
+  claim every found: Match {
+    (@findings is some(findings) and findings.matches.value.has(found))
+      == search.is_wanted(found, @khipu.value, reach)
+  }
 
   matches = search.find(@khipu.value, reach)
   first = matches.first() else return @close_findings()
@@ -138,6 +173,8 @@ pub fn Desk.close_findings(edit self) { @findings = none }
 
 // Returns the version that it replaces.
 fn Desk.switch_to(edit self, take version: Version) -> Version {
+  proved require version.khipu.is_invented == @khipu.is_invented
+
   replaced = Version { khipu: @khipu, cursor: @cursor }
   @findings = none
   (@khipu, @cursor) = (version.khipu, version.cursor)
