@@ -1,6 +1,6 @@
-// A Session runs the view with no terminal.
 import ./desk { Edit }
 import ./khipu { Cluster, Khipu, Observation }
+import ./sitting { Sitting, after }
 import ./sketch { sketch }
 
 const up = "\x1b[A"
@@ -10,28 +10,6 @@ const left = "\x1b[D"
 const escape = "\x1b"
 const clear_line = "\x15"
 const backspace = "\x7f"
-
-type Sitting { app: App, session: ui.Session = ui.Session.new((80, 24)), screen: Text = "" }
-
-fn Sitting.render(edit self) {
-  frame = @session.render((edit provider) => with ui.View = edit provider { show(edit @app) })
-  @screen = frame.text()
-}
-
-// Starts on a sketched khipu, and types each group of keys in one burst.
-fn after(cords: Str, groups: [Str]) -> Sitting {
-  var sitting = Sitting { app: App.new(sketch(cords)) }
-  sitting.render()
-  for group in groups {
-    sitting.session.send_keys(group)
-    sitting.render()
-  }
-
-  sitting
-}
-
-fn Sitting.khipu(self) -> Khipu { @app.desk.khipu.value }
-fn Sitting.first(self) -> Observation { @app.desk.khipu.cords[0].observed }
 
 test "an empty desk says how to begin" {
   expect after("", []).screen.contains("Press p to hang the first pendant")

@@ -1,0 +1,172 @@
+// These tests read the sums off the screen, and compare them with a model that shares no code with
+// the search.
+import random
+import ./khipu { Cluster, Observation }
+import ./sitting { Sitting, after }
+import ./sketch { sketch }
+import ./sums { Reach }
+
+// `parent` is the label of the cord that it hangs from, and `value` is none if it's unknown.
+data ModelCord { label: Text, parent: Text, value: Int?, is_doubted: Bool }
+
+data ModelSum { total: ModelCord, addends: List<ModelCord> }
+
+// Hangs up to twelve cords. Their values are small, so that many of them add up.
+fn draw_khipu(seed: u64) -> (Khipu, List<ModelCord>) {
+  var rng = random.new(seed), khipu = Khipu.new(), model = List<ModelCord>(), path = List<Size>()
+  for _ in 0..rng.between(3, 12) {
+    path.truncate(min(path.size, rng.choice([0, 0, 0, 1, 1, 1, 2]) else 0))
+    parent: Text = if path.last() is some(above) { model[above].label } else { "" }
+    at = if path.last() is some(above) {
+      khipu.add_cord(:below, above)
+    } else {
+      khipu.add_pendant()
+    }
+
+    path.push(at)
+
+    number = model.count(cord => cord.parent == parent) + 1
+    label = if parent.is_empty() { "P{number}" } else { "{parent}s{number}" }
+    value = draw_value(edit rng, edit khipu, at)
+    model.push(ModelCord { label, parent, value, is_doubted: khipu.cords[at].observed.is_doubtful })
+  }
+
+  (khipu, model)
+}
+
+// Records knots on the cord, with now and then a flaw or an overrule, and returns its true value.
+fn draw_value(edit rng: random.Rng, edit khipu: Khipu, at: Size) -> Int? {
+  (knotted, guessed) = (rng.below(5), rng.below(5))
+  var observed = sketch("{knotted}").cords[0].observed, value: Int? = knotted
+  observed.is_doubtful = rng.chance(0.1)
+  if rng.chance(0.05) {
+    (observed.clusters, value) = ([Cluster { knots: [:long(10)] }], none)
+  }
+
+  if rng.chance(0.15) {
+    is_number = rng.chance(0.7)
+    khipu.overrule(at, if is_number { :number("{guessed}") } else { :unknown })
+    value = if is_number { guessed } else { none }
+  }
+
+  if rng.chance(0.06) { (observed.is_broken, value) = (true, none) }
+  if rng.chance(0.06) { (observed.is_unreadable, value) = (true, none) }
+  khipu.observe(at, observed)
+  value
+}
+
+// Tries every cord against every run of its neighbors, from left to right.
+fn model_sums(model: [ModelCord], reach: Reach) -> List<ModelSum> {
+  var sums = List<ModelSum>()
+  for total in model {
+    wanted = total.value else continue
+    row = model.filter(cord => cord.parent == total.parent)
+    place = row.find(total) else panic("a cord is in its own row")
+    others = row[..place] + row[place + 1..]
+    for from in 0..others.size {
+      for to in from + 2..=others.size {
+        run = others[from..to]
+        gap = if place < from { others[place..from] } else { others[min(to, place)..place] }
+        if reach is :beside and gap.any(cord => cord.value != 0) { continue }
+        if run.any(cord => cord.value is none) { continue }
+        if run[0].value == 0 or run[run.size - 1].value == 0 { continue }
+        if run.sum(cord => number(cord)) == wanted {
+          sums.push(ModelSum { total, addends: copy run })
+        }
+      }
+    }
+  }
+
+  sums
+}
+
+fn number(cord: ModelCord) -> Int { cord.value else panic("it's known") }
+
+// The lines inside the panel, without its border.
+fn panel(sitting: Sitting) -> List<Text> {
+  sitting.screen.lines().filter_map(line => {
+    inside = (try line.strip_prefix("│")).trim_suffix("│").trim()
+    if inside.is_empty() { none } else { copy inside }
+  })
+}
+
+// The labels of the cords that have this badge on the main cord.
+fn badged(sitting: Sitting, badge: Char) -> List<Text> {
+  lines = sitting.screen.lines()
+  labels = lines[1].words().list()
+  var found = List<Text>()
+  for column, char in lines[2].char_list() {
+    if char == badge { found.push(labels[column / 7 - 1]) }
+  }
+
+  found
+}
+
+test "the screen shows the sums that a plain search finds, as possibilities" (
+  seed: u64,
+  reach: Reach,
+) {
+  (khipu, model) = draw_khipu(seed)
+  sums = model_sums(model, reach)
+  var sitting = Sitting.new(khipu, columns: 100)
+  sitting.press(if reach is :beside { "f" } else { "F" })
+  expect sitting.screen.contains("No sums") == sums.is_empty()
+  for index, sum in sums {
+    heading = "Possible sum {index + 1} of {sums.size} "
+    expect sitting.screen.contains(heading)
+    [labels, values, caution] = panel(sitting) else panic("the panel has three lines")
+    expect labels == "{sum.total.label} = {sum.addends.map(cord => copy cord.label).join(" + ")}"
+    expect values == "{number(sum.total)} = {sum.addends.map(cord => "{number(cord)}").join(" + ")}"
+    expect caution.contains("may be a coincidence")
+    expect badged(sitting, '=') == [sum.total.label]
+    expect badged(sitting, '+') == sum.addends.map(cord => copy cord.label)
+
+    sitting.press("\r")
+    expect sitting.screen.contains(heading)
+    expect_column(panel(sitting), sum)
+    sitting.press("\x1b")
+    sitting.press("n")
+  }
+
+  expect sitting.khipu() == khipu
+}
+
+fn expect_column(lines: [Text], sum: ModelSum) {
+  terms = sum.addends + [sum.total]
+  expect lines.size == terms.size
+  for at, cord in terms {
+    sign = if at == 0 { "" } else if at < sum.addends.size { "+ " } else { "= " }
+    expect (lines[at].words().list().join(" ") + " ").starts_with(
+      "{sign}{number(cord)} {cord.label} "
+    )
+    expect lines[at].contains("doubted") == cord.is_doubted
+  }
+}
+
+test "a cord's value is shown as unknown, and never as zero, just when it is" (seed: u64) {
+  (khipu, model) = draw_khipu(seed)
+  var sitting = Sitting.new(khipu, columns: 100)
+  for at, cord in model {
+    captions = sitting.screen.lines().first_where(line => line.starts_with(" value")) else ""
+    caption = captions.words().list()[at + 1].trim_chars(ascii_set("?!*"))
+    expect caption == if cord.value is some(value) { "{value}" } else { "unk." }
+    expect panel(sitting)[0].contains("unknown") == (cord.value is none)
+    sitting.press("\x1b[C")
+  }
+}
+
+test "at any width, a sum that's cut short never looks complete" {
+  var sitting = Sitting.new(sketch("1000 100 200 300 400"), columns: each(8..40))
+  sitting.press("f")
+  shown = panel(sitting)[1]
+  expect shown.ends_with("…")
+    or shown is "1000 = 100 + 200 + 300 + 400" | "1000 = (4 more terms)"
+      | "1000 = 100 + (3 more terms)"
+}
+
+test "numbers that no machine integer holds are shown digit for digit" {
+  cords = "100000000000000000001 99999999999999999998 3"
+  expect panel(after(cords, ["f"]))[1] == "100000000000000000001 = 99999999999999999998 + 3"
+  expect panel(after(cords, ["f\r"]))
+    == ["99999999999999999998  P2", "+                     3  P3", "= 100000000000000000001  P1"]
+}
