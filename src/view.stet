@@ -18,6 +18,8 @@ const key_style = Style { color: :cyan, bold: true }
 
 // This runs again after every key or timer, so change the state only inside a handler.
 pub fn show(edit app: App) {
+  claim if old app.desk.khipu.is_invented { invented_label called }
+
   ui.intercept_keys(_ => {
     app.notice.clear()
     false
@@ -42,9 +44,7 @@ fn title_bar(app: App) {
   khipu = app.desk.khipu
   title: Str = if khipu.title.is_empty() { "Untitled khipu" } else { khipu.title }
   ui.row(gap: 1, () => {
-    if khipu.is_invented {
-      ui.label(" INVENTED SAMPLE ", style: Style { color: :yellow, bold: true, reverse: true })
-    }
+    if khipu.is_invented { invented_label() }
 
     heading: List<Run> = [
       Run { text: title, style: Style { bold: true } },
@@ -60,6 +60,16 @@ fn title_bar(app: App) {
       style: Style { color: :red, bold: true },
     )
   }
+}
+
+// Its width is fixed, so that on a narrow screen the title and the status give way first.
+fn invented_label() {
+  text = " INVENTED SAMPLE "
+  ui.label(
+    text,
+    style: Style { color: :yellow, bold: true, reverse: true },
+    width: :fixed(text.size),
+  )
 }
 
 table status_word(status: SaveStatus) -> Str {

@@ -1,5 +1,6 @@
 import ./desk { Edit }
 import ./khipu { Cluster, Khipu, Observation }
+import ./sample
 import ./sitting { Sitting, after }
 import ./sketch { sketch }
 
@@ -148,10 +149,42 @@ test "no keys break the screen" (choices: List<u8>, columns: u8, rows: u8) {
   var sitting = after("50 >2 20 30 7x", [])
   sitting.session.resize((columns / 2, rows / 4))
   for choice in choices.first_items(60) {
-    events = sitting.session.active_events()
-    sitting.session.send_event(events[choice % events.size])
-    sitting.render()
+    sitting.choose(choice)
     expect sitting.app.desk.cursor.cord < max(sitting.khipu().cords.size, 1)
     if sitting.session.has_quit() { break }
+  }
+}
+
+fn Sitting.is_labeled(self) -> Bool { @screen.lines()[0].contains("INVENTED SAMPLE") }
+
+test "the sample is labeled on every screen, however its save is going" {
+  var sitting = Sitting.new(sample.invented())
+  sitting.app.save_status = each(SaveStatus.no_file, :saving, :saved, :failed("the disk is full"))
+  sitting.press(each("", "f", "Fn", "f\r", "?", "l", "lt", "c", "n", "v", "T", "u", "X".repeat(12)))
+  expect sitting.is_labeled()
+}
+
+test "the sample's label is the last thing to give way on a narrow screen" {
+  var khipu = sample.invented()
+  khipu.title = "A real one ".repeat(20)
+  expect Sitting.new(khipu, columns: each(17..50), rows: each(3, 24)).is_labeled()
+}
+
+// Sends one of the events that the screen is listening for.
+fn Sitting.choose(edit self, choice: u8) {
+  events = @session.active_events()
+  @session.send_event(events[choice % events.size])
+  @render()
+}
+
+test "no keys take the label off the sample, or put it on a real khipu" (
+  choices: List<u8>,
+  is_invented: Bool,
+) {
+  var sitting = Sitting.new(if is_invented { sample.invented() } else { sketch("50 20 30") })
+  for choice in choices.first_items(40) {
+    sitting.choose(choice)
+    if sitting.session.has_quit() { break }
+    expect sitting.is_labeled() == is_invented
   }
 }
