@@ -20,6 +20,9 @@ const key_style = Style { color: :cyan, bold: true }
 pub fn show(edit app: App) {
   claim if old app.desk.khipu.is_invented { invented_label called }
 
+  // No key edits the khipu while matches or the help are shown.
+  claim if old is_only_looking(app) { app.desk.khipu == old app.desk.khipu }
+
   ui.intercept_keys(_ => {
     app.notice.clear()
     false
@@ -38,6 +41,10 @@ pub fn show(edit app: App) {
     :listing_terms => list_terms(edit app)
     :help => read_help(edit app)
   }
+}
+
+spec fn is_only_looking(app: App) -> Bool {
+  app.mode is :listing_terms | :help or (app.mode is :browsing and app.desk.findings is not none)
 }
 
 fn title_bar(app: App) {

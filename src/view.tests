@@ -188,3 +188,91 @@ test "no keys take the label off the sample, or put it on a real khipu" (
     expect sitting.is_labeled() == is_invented
   }
 }
+
+// The cursor is on the tens of a subsidiary, and there's something to lose in every field.
+fn fully_recorded() -> Sitting {
+  var sitting = after("50 >234 >>1 20 30", [right])
+  sitting.press("TUR 1\rNworn\rCdcrnfrayed\rv6\rDd{up}d")
+  sitting
+}
+
+// What each edit does is proved, so this only has to show that each key asks for the right one.
+test "each key makes its own edit and no other, even on a damaged cord" {
+  (keys, change) = each(
+    ("p", Edit.add_pendant),
+    ("b", Edit.add_cord(:below)),
+    ("a", Edit.add_cord(:after)),
+    ("A", Edit.add_cord(:before)),
+    ("X", Edit.remove_cord),
+    ("s", Edit.mark(:tie(:single))),
+    ("e", Edit.mark(:tie(:figure_eight))),
+    ("l2", Edit.mark(:tie(:long(2)))),
+    ("l9", Edit.mark(:tie(:long(9)))),
+    ("lt 11 \r", Edit.mark(:tie(:long(11)))),
+    (copy backspace, Edit.mark(:untie)),
+    ("i", Edit.mark(:insert_position)),
+    ("I", Edit.mark(:remove_position)),
+    ("d", Edit.mark(:toggle_position_doubt)),
+    ("D", Edit.mark(:toggle_cord_doubt)),
+    ("x", Edit.mark(:toggle_broken)),
+    ("r", Edit.mark(:toggle_unreadable)),
+    ("cb", Edit.mark(:color("blue"))),
+    ("c{backspace}", Edit.mark(:color(""))),
+    ("ct/Gray \r", Edit.mark(:color("red/Gray "))),
+    ("n End \r", Edit.mark(:note("frayed End "))),
+    ("v0\r", Edit.overrule(:number("60"))),
+    ("v{clear_line}007\r", Edit.overrule(:number("007"))),
+    ("v{clear_line}?\r", Edit.overrule(:unknown)),
+    ("v{clear_line}\r", Edit.overrule(none)),
+    ("T B \r", Edit.title("UR 1 B ")),
+    ("N\nOld \r", Edit.khipu_note("worn\nOld ")),
+    ("Ct/Red \r", Edit.main_cord_color("dark brown/Red ")),
+  )
+  var sitting = fully_recorded()
+  sitting.press(each("", "xr"))
+  var expected = copy sitting.app.desk
+  expected.apply(change)
+  sitting.press(keys)
+  expect sitting.app.desk == expected and sitting.app.mode is :browsing
+}
+
+test "looking, searching and canceled questions leave the record alone" {
+  var sitting = fully_recorded()
+  before = sitting.khipu()
+  looks = ["f", "Fnp\r", "?", "{left}{down}\x1b[F"]
+  questions = ["l", "c", "C", "lt5", "ctx", "nx", "v1", "Tx", "Nx"]
+  sitting.press(if each(true, false) { each(looks) } else { each(questions) })
+  sitting.press(escape)
+  expect sitting.khipu() == before
+}
+
+test "an overrule that's opened and accepted stays as it was" {
+  typed = each("?", "0", "007")
+  expect after("5", ["v{typed}\r", "v\r"]).khipu() == after("5", ["v{typed}\r"]).khipu()
+}
+
+test "a note has every character that was typed or pasted" (drawn: Text, is_pasted: Bool) {
+  var text = ""
+  for char in drawn.chars {
+    // A control character is a key, such as Enter or Ctrl-U, and isn't text.
+    if char == '\n' or not (Int(char) < 0x20 or 0x7f <= Int(char) < 0xa0) { text.push_char(char) }
+  }
+
+  typed = if is_pasted { "\x1b[200~{text}\x1b[201~" } else { copy text }
+  khipu = after("5", ["n", typed, "\r", "N", typed, "\r"]).khipu()
+  expect khipu.cords[0].observed.note == text and khipu.note == text
+}
+
+test "a pasted note keeps its tabs and lines, and none of it is a command" {
+  expect after("5", ["n", "\x1b[200~a\tb\r\nXq\x1b[201~", "\r"]).first().note == "a\tb\nXq"
+}
+
+test "no keys edit the khipu until its matches are closed" (choices: List<u8>) {
+  var sitting = after("50 20 30 7 37", ["f"])
+  for choice in choices.first_items(40) {
+    if sitting.app.desk.findings is none or sitting.session.has_quit() { break }
+    sitting.choose(choice)
+    expect sitting.khipu() == sketch("50 20 30 7 37")
+      and sitting.app.mode is :browsing | :listing_terms | :help
+  }
+}
