@@ -28,6 +28,9 @@ const time_to_stop = 5s
 const save_delay = 250ms
 const retry_delay = 2s
 
+// A file is only ever written by an update, which sees what it replaces, or under a new name.
+claim never uses files except [files.read, io.update, io.save_new]
+
 type State { app: App, storage: Storage }
 
 // Work goes on after a save has failed, and the save is tried again.

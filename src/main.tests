@@ -142,3 +142,30 @@ test "it says so if there's no terminal" with scenarios {
     expect outcome.exit_code == 1 and outcome.stderr.contains("can't use the terminal")
   })
 }
+
+test "a wrong option is refused" with scenarios {
+  scenarios.run(main, autostart: false, () => {
+    expect run_command("--simple", has_terminal: true).exit_code == 2
+  })
+}
+
+test "a rescued sample is still labeled" with scenarios {
+  scenarios.run(main, autostart: false, () => {
+    desk = start("--sample")
+    write_file("invented-sample.json", "someone else's")
+    press(desk, "s", "NOT SAVED")
+    expect quit(desk) == 1 and read_file("invented-sample.json") == "someone else's"
+    expect screen(start("rescued-khipu-1.json")).contains("INVENTED SAMPLE")
+  })
+}
+
+test "an undo is saved too, even back to how the file was opened" with scenarios {
+  scenarios.run(main, autostart: false, () => {
+    write_file("k.json", file_format.encode(sketch("5")))
+    desk = start("k.json")
+    desk.type_text("pl7")
+    expect becomes_true(5s, () => holds("k.json", "5 7"))
+    desk.type_text("uu")
+    expect becomes_true(5s, () => holds("k.json", "5"))
+  })
+}

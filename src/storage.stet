@@ -23,6 +23,8 @@ pub type Storage {
 
 // If there's no file, this returns `fresh`, and the file is made at the first change.
 pub fn open(take path: Path, take fresh: Khipu) -> (Storage, Khipu) {
+  claim never uses files except [files.read]
+
   contents = io.read(path) catch io.Error { reason: :missing, .. } {
     return (Storage { path, own_contents: [], saved: Frozen.of(fresh) }, fresh)
   }
@@ -35,6 +37,11 @@ pub fn Storage.has_file(self) -> Bool { not @own_contents.is_empty() }
 pub fn Storage.is_behind(self, khipu: Frozen<Khipu>) -> Bool { @saved != khipu }
 
 pub fn Storage.save(edit self, khipu: Frozen<Khipu>) {
+  // A khipu counts as saved only once its own file has been written, so a failed save is retried.
+  claim before io.update(path, _, _, _) { identical(path, old @path) }
+  claim if succeeds and old @saved != khipu { io.update returned _ }
+  claim if succeeds { @saved == khipu } else { @saved is none }
+
   if not @is_behind(khipu) { return }
   @saved = none
   contents = Frozen.of(file_format.encode(khipu.value).into_bytes())
@@ -53,6 +60,10 @@ pub fn Storage.save(edit self, khipu: Frozen<Khipu>) {
 
 // Saves a khipu under a new name in the working folder, and returns that name.
 pub fn rescue(khipu: Khipu) -> Text {
+  // It never replaces a file.
+  claim never uses files except [io.save_new]
+  claim if succeeds { io.save_new returned _ }
+
   contents = file_format.encode(khipu)
   var number = 0
   loop {

@@ -35,3 +35,56 @@ test "a crash leaves the old khipu or the new one" {
   Disk.restart(Sim.below(9))
   expect reopened() == before or reopened() == after
 }
+
+type Version = Int where 0 <= it <= 2
+
+// Another program may write any version, even one that this desk saved earlier.
+type Event = save(Version) | other_saves(Version) | other_empties | other_deletes | reopen
+
+fn version(number: Version) -> Khipu { sketch(["", "5", "7"][number]) }
+fn file() -> List<u8>? { Fs.files.get("k.json") }
+
+test "a save replaces only what this desk last read or wrote" (events: List<Event>) {
+  var (storage, held) = open("k.json", Khipu.new())
+  var known = file(), has_failed = false
+  for event in events.first_items(12) {
+    match event {
+      :other_saves(number) => io.save("k.json", file_format.encode(version(number)))
+      :other_empties => io.save("k.json", "")
+      :other_deletes => io.remove("k.json")
+      :reopen if file() is some([]) => expect open("k.json", Khipu.new()) fails _
+      :reopen => {
+        (storage, held) = open("k.json", Khipu.new())
+        (known, has_failed) = (file(), false)
+      }
+      :save(number) => {
+        (khipu, before) = (version(number), file())
+        if khipu == held and not has_failed {
+          storage.save(Frozen.of(khipu))
+          expect file() == before
+        } else if before is none or before == known {
+          storage.save(Frozen.of(khipu))
+          expect file() == file_format.encode(khipu).into_bytes()
+          (held, known, has_failed) = (khipu, file(), false)
+        } else {
+          expect storage.save(Frozen.of(khipu)) fails ChangedElsewhere {}
+          expect file() == before
+          has_failed = true
+        }
+      }
+    }
+  }
+}
+
+test "any khipu comes back from its file, and from a rescue" (khipu: Khipu) {
+  var storage = open("k.json", Khipu.new()).0
+  storage.save(Frozen.of(khipu))
+  expect reopened() == khipu
+  expect open("./{rescue(khipu)}", Khipu.new()).1 == khipu
+}
+
+test "a file that can't be read isn't taken for a missing one" {
+  io.save("k.json", file_format.encode(sketch("5")))
+  Fs.denied.push("k.json")
+  expect open("k.json", Khipu.new()) fails io.Error { reason: :denied, .. }
+}
