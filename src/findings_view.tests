@@ -108,7 +108,7 @@ test "the screen shows the sums that a plain search finds, as possibilities" (
 ) {
   (khipu, model) = draw_khipu(seed)
   sums = model_sums(model, reach)
-  var sitting = Sitting.new(khipu, columns: 100)
+  var sitting = Sitting.new(khipu, columns: 160)
   sitting.press(if reach is :beside { "f" } else { "F" })
   expect sitting.screen.contains("No sums") == sums.is_empty()
   for index, sum in sums {
@@ -118,6 +118,10 @@ test "the screen shows the sums that a plain search finds, as possibilities" (
     expect labels == "{sum.total.label} = {sum.addends.map(cord => copy cord.label).join(" + ")}"
     expect values == "{number(sum.total)} = {sum.addends.map(cord => "{number(cord)}").join(" + ")}"
     expect caution.contains("may be a coincidence")
+    for cord in [sum.total] + sum.addends {
+      expect caution.contains(" {cord.label} (doubted") == cord.is_doubted or caution.ends_with("…")
+    }
+
     expect badged(sitting, '=') == [sum.total.label]
     expect badged(sitting, '+') == sum.addends.map(cord => copy cord.label)
 
@@ -156,12 +160,15 @@ test "a cord's value is shown as unknown, and never as zero, just when it is" (s
 }
 
 test "at any width, a sum that's cut short never looks complete" {
-  var sitting = Sitting.new(sketch("1000 100 200 300 400"), columns: each(8..40))
+  columns = each(8..40)
+  var sitting = Sitting.new(sketch("1000 100 200 300 400"), columns)
   sitting.press("f")
-  shown = panel(sitting)[1]
-  expect shown.ends_with("…")
-    or shown is "1000 = 100 + 200 + 300 + 400" | "1000 = (4 more terms)"
-      | "1000 = 100 + (3 more terms)"
+  expect panel(sitting)[1] == match columns - 2 {
+    0..=20 => "1000 = (4 more terms)".first_bytes(columns - 3) + "…"
+    21..=26 => "1000 = (4 more terms)"
+    27 => "1000 = 100 + (3 more terms)"
+    else => "1000 = 100 + 200 + 300 + 400"
+  }
 }
 
 test "numbers that no machine integer holds are shown digit for digit" {

@@ -71,3 +71,13 @@ test "any khipu can be drawn at any size" (khipu: Khipu, cord: u8, columns: Exte
     expect text.lines()[2..].any(line => line.contains("▶"))
   }
 }
+
+test "a doubt is drawn at its position, even an empty one" {
+  var desk = Desk.new(sketch("205"))
+  position = each(0..3)
+  for _ in 0..position { desk.go_up() }
+  desk.apply(:mark(:toggle_position_doubt))
+  [marked, values] = drawn(desk, 20, 14).lines().filter(line => line.contains("?"))
+    else panic("two lines have a doubt")
+  expect marked.contains("{place_value(position)} ▶?") and values.ends_with("205?")
+}

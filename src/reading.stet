@@ -91,11 +91,20 @@ fn is_conventional(position: Size, knots: [Knot]) -> Bool {
 }
 
 pub fn caveats(cord: Cord) -> List<Caveat> {
+  // No doubt goes unmentioned, wherever it is on the cord, and nor does an overrule.
+  claim result.has(:doubted)
+    == (cord.observed.is_doubtful or any cluster in cord.observed.clusters { cluster.is_doubtful })
+  claim result.has(:overruled) == (cord.overrule is not none)
+
+  Caveat.all.filter(caveat => caveat.applies_to(cord))
+}
+
+fn Caveat.applies_to(self, cord: Cord) -> Bool {
   clusters = cord.observed.clusters
-  Caveat.all.filter(caveat => match caveat {
+  match self {
     :doubted => cord.observed.is_doubtful or clusters.any(cluster => cluster.is_doubtful)
     :unusual => cord.overrule is none
       and any position, cluster in clusters { not is_conventional(position, cluster.knots) }
     :overruled => cord.overrule is not none
-  })
+  }
 }

@@ -59,3 +59,12 @@ test "doubts, odd knots and overrules are caveats" {
   cord.overrule = :number("26")
   expect caveats(cord) == [:doubted, :overruled]
 }
+
+test "only one long or figure-eight knot in the units, and single knots above, are usual" {
+  odd_clusters: List<List<Knot>> = [[:figure_eight], [:long(2)], [:single, :figure_eight]]
+  odd = each(odd_clusters)
+  cord = cord_with([copy odd] + List.filled(each(1..5), List<Knot>()))
+  expect caveats(cord) == [:unusual] and shown(cord) != "unknown"
+  expect caveats(cord_with([[:long(2), :figure_eight]])) == [:unusual]
+  expect caveats(cord_with([singles(9), [], [:figure_eight]])).is_empty()
+}

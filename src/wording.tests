@@ -28,3 +28,15 @@ test "a cluster lists its knots in order" {
     == "2 single knots, 1 long knot of 4 turns, 1 figure-eight knot"
   expect cluster(Cluster { is_doubtful: true }) == "(doubted) empty"
 }
+
+test "the working names the place of each digit, however high" {
+  expect value(cord("98765432101"))
+    == "Proposed value 98765432101 = 9×10^10 + 8×10^9 + 7×10^8"
+      + " + 6×10^7 + 5×10^6 + 4×10^5 + 3×10^4 + 2×1000 + 1×100 + 0×10 + 1×1"
+}
+
+test "an overrule of knots that can't be read doesn't show them as zero" {
+  overfull = Observation { clusters: [Cluster { knots: [:long(12)] }] }
+  expect value(Cord { depth: 0, observed: overfull, overrule: :number("12") })
+    == "Your value: 12. The knots propose no value."
+}
