@@ -129,9 +129,10 @@ test "the sample is still labeled after it's retitled and reopened" with scenari
 
 test "the sample doesn't replace a real khipu" with scenarios {
   scenarios.run(main, autostart: false, () => {
-    write_file("k.json", file_format.encode(sketch("5")))
+    cords = each("5", "")
+    write_file("k.json", file_format.encode(sketch(cords)))
     expect run_command("--sample k.json", has_terminal: true).exit_code == 1
-      and holds("k.json", "5")
+      and holds("k.json", cords)
     expect not screen(start("k.json")).contains("INVENTED")
   })
 }

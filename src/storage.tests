@@ -88,3 +88,11 @@ test "a file that can't be read isn't taken for a missing one" {
   Fs.denied.push("k.json")
   expect open("k.json", Khipu.new()) fails io.Error { reason: :denied, .. }
 }
+
+test "a version that another program put back isn't replaced, though this desk once saved it" {
+  var storage = open("k.json", Khipu.new()).0
+  for number in 1..=2 { storage.save(Frozen.of(version(number))) }
+  io.save("k.json", file_format.encode(version(1)))
+  expect storage.save(Frozen.of(version(0))) fails ChangedElsewhere {}
+  expect reopened() == version(1)
+}

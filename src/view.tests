@@ -64,6 +64,12 @@ test "colors are chosen with a key, typed or cleared" {
   expect after("", ["Cd"]).khipu().main_cord_color == "dark brown"
 }
 
+test "each color key records the color that's shown beside it" {
+  dye = each(Dye.all)
+  expect after("5", ["c"]).screen.contains("{dye.key} ██ {dye.title}")
+  expect after("5", ["c{dye.key}"]).first().color == dye.title
+}
+
 test "notes are kept as they're typed, and their letters aren't commands" {
   sitting = after("5", ["n  quipu ñ?\nXq \r", "TUR 1\r", "Nworn\r"])
   expect sitting.first().note == "  quipu ñ?\nXq " and not sitting.session.has_quit()
