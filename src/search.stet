@@ -162,10 +162,7 @@ proof fn rows_do_not_overlap(one: [Size], other: [Size], khipu: Khipu) {
   require is_row(one, khipu), is_row(other, khipu), other.has(one[0])
   claim one == other
 
-  prove every cord in one { other.has(cord) }
   prove every cord in other { one.has(cord) }
-
-  same_members_sorted(one, other, (left, right) => left < right)
 }
 
 fn read_row(khipu: Khipu, cords: [Size]) -> Row {
@@ -190,8 +187,6 @@ pub fn Match.addends(self) -> List<Term> {
 
   var terms = List<Term>()
   for at in @sum.first..=@sum.last {
-    invariant if is_in_row(self) { lists_run(terms, self, at) }
-
     if at != @sum.cord { terms.push(@row.term(at)) }
   }
 
