@@ -11,11 +11,12 @@ data ModelCord { label: Text, parent: Text, value: Int?, is_doubted: Bool }
 
 data ModelSum { total: ModelCord, addends: List<ModelCord> }
 
-// Hangs up to twelve cords. Their values are small, so that many of them add up.
+// Hangs twelve cords. Their values are small, so that many of them add up.
 fn draw_khipu(seed: u64) -> (Khipu, List<ModelCord>) {
   var rng = random.new(seed), khipu = Khipu.new(), model = List<ModelCord>(), path = List<Size>()
-  for _ in 0..rng.between(3, 12) {
-    path.truncate(min(path.size, rng.choice([0, 0, 0, 1, 1, 1, 2]) else 0))
+  for _ in 0..12 {
+    // Most cords hang beside the one before, so that rows are long.
+    path.truncate(if rng.chance(0.6) { max(path.size - 1, 0) } else { rng.below(3) })
     parent: Text = if path.last() is some(above) { model[above].label } else { "" }
     at = if path.last() is some(above) {
       khipu.add_cord(:below, above)
@@ -36,10 +37,10 @@ fn draw_khipu(seed: u64) -> (Khipu, List<ModelCord>) {
 
 // Records knots on the cord, with now and then a flaw or an overrule, and returns its true value.
 fn draw_value(edit rng: random.Rng, edit khipu: Khipu, at: Size) -> Int? {
-  (knotted, guessed) = (rng.below(5), rng.below(5))
+  (knotted, guessed) = (small_value(edit rng), small_value(edit rng))
   var observed = sketch("{knotted}").cords[0].observed, value: Int? = knotted
-  observed.is_doubtful = rng.chance(0.1)
-  if rng.chance(0.05) {
+  observed.is_doubtful = rng.chance(0.3)
+  if rng.chance(0.03) {
     (observed.clusters, value) = ([Cluster { knots: [:long(10)] }], none)
   }
 
@@ -49,11 +50,13 @@ fn draw_value(edit rng: random.Rng, edit khipu: Khipu, at: Size) -> Int? {
     value = if is_number { guessed } else { none }
   }
 
-  if rng.chance(0.06) { (observed.is_broken, value) = (true, none) }
-  if rng.chance(0.06) { (observed.is_unreadable, value) = (true, none) }
+  if rng.chance(0.04) { (observed.is_broken, value) = (true, none) }
+  if rng.chance(0.04) { (observed.is_unreadable, value) = (true, none) }
   khipu.observe(at, observed)
   value
 }
+
+fn small_value(edit rng: random.Rng) -> Int { [0, 1, 1, 1, 1, 2, 2, 3, 4, 5][rng.below(10)] }
 
 // Tries every cord against every run of its neighbors, from left to right.
 fn model_sums(model: [ModelCord], reach: Reach) -> List<ModelSum> {
@@ -78,6 +81,14 @@ fn model_sums(model: [ModelCord], reach: Reach) -> List<ModelSum> {
   }
 
   sums
+}
+
+test "the drawn khipus have enough sums of each kind to be a test" {
+  var sums = List<ModelSum>()
+  for seed in 0..100 { sums.append(model_sums(draw_khipu(u64(seed)).1, :anywhere)) }
+  expect sums.count(sum => sum.addends[2..].any(cord => cord.is_doubted)) >= 20
+  expect sums.count(sum => not sum.total.parent.is_empty()) >= 20
+  expect sums.count(sum => sum.addends.any(cord => cord.value == 0)) >= 10
 }
 
 fn number(cord: ModelCord) -> Int { cord.value else panic("it's known") }

@@ -119,6 +119,7 @@ test "a search steps through its matches, with their arithmetic" {
 
 test "a match says which shaky readings it rests on" {
   expect after("51 20? 30", ["v50\rf"]).screen.contains("rests on P1 (overruled), P2 (doubted).")
+  expect after("60 10 20 30?", ["f"]).screen.contains("rests on P4 (doubted).")
 }
 
 test "a search that finds nothing says what it left out" {
