@@ -12,7 +12,7 @@
 3. I'm shown no trivial sum, and the rest are called possibilities.
 4. The proposed reading is base ten, with units farthest from the main cord and an empty position as zero.
 5. Reading, overruling and searching never change what I recorded.
-6. Every knot, doubt and note comes back as I entered it, and a save never destroys a file that I didn't mean it to.
+6. Every knot, doubt and note comes back as I entered it. An edit changes only what it names, and a save never destroys a file that I didn't mean it to.
 7. The sample is always labeled as invented.
 
 ## Other rules

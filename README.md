@@ -45,13 +45,41 @@ Each change is saved within a moment. If that fails, or another program has chan
 The file is JSON, like [the sample](src/invented_sample.json). Cords are listed from left to right, each followed by its subsidiaries, and a pendant has `depth` 0. A cord's `observed` has what you saw, with its `clusters` starting from the one farthest from the main cord. Your own reading is kept apart, in `overrule`. Proposals and matches aren't saved.
 
 ## What's proved
+These hold for every khipu, in any call that returns. It isn't proved that the program never panics.
+
+**Reading**
 - The proposal is the base-ten reading of the clusters, at any length, with units farthest from the main cord and an empty position as zero. There's none just when the cord is broken or unreadable, or a position comes to more than nine.
-- An overrule replaces the proposal, but a broken or unreadable cord is always unknown. Such a cord is never a match's total or anywhere in its run.
-- Every match is exact, and its run begins and ends with two other cords above zero. Within a row, no such sum is missed. Sorting the cords into rows, and gathering the rows' matches, are only tested.
-- The matches that the desk holds use the khipu's current values. Writing them out on the screen is only tested.
-- Overruling and searching change no observation, and no edit changes whether a khipu is marked as invented.
-- Every subsidiary has a cord to hang from.
+- An overrule replaces the proposal, but a broken or unreadable cord is always unknown.
+- A cord counts as doubted just when it or one of its positions is. Showing the values and doubts, and calling knots unusual, are only tested.
+
+**Sums**
+- A match's run is made of its cord's neighbors, in order, with none skipped. No unknown cord is its total, is in its run or hangs among the neighbors that the run spans.
+- The terms that are given to the screen have their cords' current values and add up exactly to the total. They begin and end above zero, there are at least two, and the total isn't one of them.
+- A search finds every such sum in every row, and `f` just those beside their cords. The matches that the desk holds are always true of the khipu as it is now.
+- The proof stops at the terms. Labeling them, writing them out, highlighting them, calling them possibilities, and listing each match once from left to right are only tested.
+
+**Editing**
+- Each edit makes the change that it names, and no other, on that cord or any other. So a color leaves the note, untying leaves the doubt, new knots leave the overrule, and an overrule leaves all that was observed.
+- An edit is refused just when there's no cord for it or no knot to untie, and then nothing changes.
+- A new cord is bare and hangs where it was asked for. A cord is removed with its subsidiaries and no others. Every subsidiary has a cord to hang from.
+- Each change can be undone, and undo and redo bring back exactly the version before or after.
+- Moving the cursor, searching and stepping change neither the khipu nor its history, and no key edits it while matches or the help are shown.
+- The proof starts at the edit. That each key asks for the right one, with the text that was typed, is only tested.
+
+**Saving**
 - Every khipu reads back from its JSON exactly as it was written.
+- Files are written only by an update that sees what it replaces, or under a name that's free. A rescue replaces nothing, and a change counts as saved only after an update of its own file has succeeded.
+- That the update writes that JSON and refuses to replace another program's work, and that each change is saved soon and on quitting, are only tested.
+
+**The sample**
+- No edit, undo or redo changes whether a khipu is marked as invented, and every screen of such a khipu asks for its label to be drawn. That the sample is so marked, and that the label can be read, are only tested.
 
 ## What's only tested
-The keys, the picture, the wording and undo are tested, with generated input too. So are writing the file, with a failing disk, crashes and two desks at once, and the built program on 2,000 pendants, where a search takes about 0.2 s. A file's structure is checked each time that it's opened.
+Besides the jobs named above:
+- The sums, badges and values on the screen are compared with a plain search, on generated khipus with damage, doubts and overrules.
+- The keys, the picture and the wording are tested, with generated input too.
+- Writing the file is tested with a failing disk, crashes, two desks at once and another program's generated changes.
+- The built program is run on 2,000 pendants, where a search takes about 0.2 s, and is ended abruptly.
+
+## What's checked as it runs
+A file's structure is checked each time that it's opened. Each save compares the file with what this desk last read or wrote, and stops if they differ. That can't see a write by another kind of program in the instant before the new file takes its place.
