@@ -55,7 +55,7 @@ These hold for every khipu, in any call that returns. It isn't proved that the p
 **Sums**
 - A match's run is made of its cord's neighbors, in order, with none skipped. No unknown cord is its total, is in its run or hangs among the neighbors that the run spans.
 - The terms that are given to the screen have their cords' current values and add up exactly to the total. They begin and end above zero, there are at least two, and the total isn't one of them.
-- A search finds every such sum in every row, and `f` just those beside their cords. The matches that the desk holds are always true of the khipu as it is now.
+- A search finds every such sum in every row, or just those beside their cords if that was asked for. The matches that the desk holds are always true of the khipu as it is now.
 - The proof stops at the terms. Labeling them, writing them out, highlighting them, calling them possibilities, and listing each match once from left to right are only tested.
 
 **Editing**
@@ -63,8 +63,8 @@ These hold for every khipu, in any call that returns. It isn't proved that the p
 - An edit is refused just when there's no cord for it or no knot to untie, and then nothing changes.
 - A new cord is bare and hangs where it was asked for. A cord is removed with its subsidiaries and no others. Every subsidiary has a cord to hang from.
 - Each change can be undone, and undo and redo bring back exactly the version before or after.
-- Moving the cursor, searching and stepping change neither the khipu nor its history, and no key edits it while matches or the help are shown.
-- The proof starts at the edit. That each key asks for the right one, with the text that was typed, is only tested.
+- Moving the cursor, searching and stepping change neither the khipu nor its history, and no key edits it on the screens that show a sum or the help.
+- The proof starts at the edit. That each key asks for the right edit or search, with the text that was typed, is only tested.
 
 **Saving**
 - Every khipu reads back from its JSON exactly as it was written.
