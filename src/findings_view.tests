@@ -101,6 +101,11 @@ fn panel(sitting: Sitting) -> List<Text> {
   })
 }
 
+// A column has room for six characters, so a longer label is shown by its last part.
+fn column_label(cord: ModelCord) -> Text {
+  if cord.label.size <= 6 { cord.label } else { "…s{cord.label.cut_last('s').1 else ""}" }
+}
+
 // The labels of the cords that have this badge on the main cord.
 fn badged(sitting: Sitting, badge: Char) -> List<Text> {
   lines = sitting.screen.lines()
@@ -117,6 +122,18 @@ test "the screen shows the sums that a plain search finds, as possibilities" (
   seed: u64,
   reach: Reach,
 ) {
+  expect_model_sums(seed, reach)
+}
+
+test "a sum is badged on a cord whose label is too long for its column" {
+  seed: u64 = 15703008561856667200
+  expect model_sums(draw_khipu(seed).1, :beside)
+    .any(sum => { sum.addends.any(cord => cord.label == "P1s1s10") })
+
+  expect_model_sums(seed, :beside)
+}
+
+fn expect_model_sums(seed: u64, reach: Reach) {
   (khipu, model) = draw_khipu(seed)
   sums = model_sums(model, reach)
   var sitting = Sitting.new(khipu, columns: 160)
@@ -133,8 +150,8 @@ test "the screen shows the sums that a plain search finds, as possibilities" (
       expect caution.contains(" {cord.label} (doubted") == cord.is_doubted or caution.ends_with("…")
     }
 
-    expect badged(sitting, '=') == [sum.total.label]
-    expect badged(sitting, '+') == sum.addends.map(cord => copy cord.label)
+    expect badged(sitting, '=') == [column_label(sum.total)]
+    expect badged(sitting, '+') == sum.addends.map(cord => column_label(cord))
 
     sitting.press("\r")
     expect sitting.screen.contains(heading)
