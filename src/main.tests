@@ -170,3 +170,15 @@ test "an undo is saved too, even back to how the file was opened" with scenarios
     expect becomes_true(5s, () => holds("k.json", "5"))
   })
 }
+
+test "work that another program replaces after the last change isn't lost" with scenarios {
+  scenarios.run(main, autostart: false, () => {
+    desk = start("k.json")
+    press(desk, "pl5", "saved")
+    write_file("k.json", file_format.encode(sketch("7")))
+    if each(true, false) { press(desk, "", "NOT SAVED: another") }
+
+    expect quit(desk) == 1
+    expect holds("k.json", "7") and holds("rescued-khipu-1.json", "5")
+  })
+}
