@@ -1,7 +1,7 @@
 // These tests run the real main on a simulated machine.
 import extra/tui
 import server/scenarios {
-  HostProcess, becomes_true, read_file, run_command, start_command, write_file,
+  HostProcess, becomes_true, read_file, remove_file, run_command, start_command, write_file,
 }
 import ./sketch { sketch }
 
@@ -180,5 +180,49 @@ test "work that another program replaces after the last change isn't lost" with 
 
     expect quit(desk) == 1
     expect holds("k.json", "7") and holds("rescued-khipu-1.json", "5")
+  })
+}
+
+type Event = add_cord | other_saves | other_empties | other_deletes | pause
+
+test "whatever happens to the file, the work ends up on disk and the screen is honest" (
+  events: List<Event>,
+) with scenarios {
+  scenarios.run(main, autostart: false, () => {
+    desk = start("k.json")
+    desk.type_text("pl5")
+
+    // `theirs` is what another program has left in the file.
+    var cords = "5", theirs: Text? = none
+    for event in events.first_items(6) {
+      match event {
+        :add_cord => {
+          desk.type_text("pl5")
+          cords.add(" 5")
+        }
+        :other_saves | :other_empties => {
+          contents = if event is :other_saves { file_format.encode(sketch("7")) } else { "" }
+          write_file("k.json", contents)
+          theirs = contents
+        }
+        :other_deletes => {
+          remove_file("k.json")
+          theirs = none
+        }
+        :pause => {
+          scenarios.wait(3s)
+          expect screen(desk).contains("NOT SAVED") == (theirs is not none)
+          expect screen(desk).contains("saved") == holds("k.json", cords)
+        }
+      }
+    }
+
+    if theirs is none {
+      expect quit(desk) == 0 and holds("k.json", cords)
+      expect read_file("rescued-khipu-1.json") is none
+    } else {
+      expect quit(desk) == 1 and holds("rescued-khipu-1.json", cords)
+      expect read_file("k.json") == theirs
+    }
   })
 }

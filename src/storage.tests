@@ -44,9 +44,11 @@ type Event = save(Version) | other_saves(Version) | other_empties | other_delete
 fn version(number: Version) -> Khipu { sketch(["", "5", "7"][number]) }
 fn file() -> List<u8>? { Fs.files.get("k.json") }
 
-test "a save replaces only what this desk last read or wrote" (events: List<Event>) {
-  var (storage, held) = open("k.json", Khipu.new())
-  var known = file(), has_failed = false
+test "a save leaves the work in the file or fails, and replaces only what this desk knows" (
+  events: List<Event>,
+) {
+  var (storage, opened) = open("k.json", Khipu.new())
+  var known = file(), has_work = false
   for event in events.first_items(12) {
     match event {
       :other_saves(number) => io.save("k.json", file_format.encode(version(number)))
@@ -54,22 +56,22 @@ test "a save replaces only what this desk last read or wrote" (events: List<Even
       :other_deletes => io.remove("k.json")
       :reopen if file() is some([]) => expect open("k.json", Khipu.new()) fails _
       :reopen => {
-        (storage, held) = open("k.json", Khipu.new())
-        (known, has_failed) = (file(), false)
+        (storage, opened) = open("k.json", Khipu.new())
+        (known, has_work) = (file(), false)
       }
       :save(number) => {
         (khipu, before) = (version(number), file())
-        if khipu == held and not has_failed {
+        if khipu == opened and not has_work {
           storage.save(Frozen.of(khipu))
           expect file() == before
         } else if before is none or before == known {
           storage.save(Frozen.of(khipu))
           expect file() == file_format.encode(khipu).into_bytes()
-          (held, known, has_failed) = (khipu, file(), false)
+          (known, has_work) = (file(), true)
         } else {
           expect storage.save(Frozen.of(khipu)) fails ChangedElsewhere {}
           expect file() == before
-          has_failed = true
+          has_work = true
         }
       }
     }
