@@ -40,7 +40,7 @@ To record 205 on a new pendant, press `p`, then `l` `5` for a long knot of five 
 A *row* is the cords that hang from one cord. Each match is only a possibility, since coincidences happen.
 
 ## The file
-Each change is saved within a moment. If that fails, or another program has changed the file, the screen says so. On quitting, your work then goes to `rescued-khipu-N.json` in the working folder, or is printed if that fails too.
+Each change is saved within a moment. If that fails, or another program replaces what you saved while the desk is open, the screen says so within a few seconds. On quitting, your work then goes to `rescued-khipu-N.json` in the working folder, or is printed if that fails too.
 
 The file is JSON, like [the sample](src/invented_sample.json). Cords are listed from left to right, each followed by its subsidiaries, and a pendant has `depth` 0. A cord's `observed` has what you saw, with its `clusters` starting from the one farthest from the main cord. Your own reading is kept apart, in `overrule`. Proposals and matches aren't saved.
 
@@ -82,4 +82,4 @@ Besides the jobs named above:
 - The built program is run on 2,000 pendants, where a search takes about 0.2 s, and is ended abruptly.
 
 ## What's checked as it runs
-A file's structure is checked each time that it's opened. Each save compares the file with what this desk last read or wrote, and stops if they differ. That can't see a write by another kind of program in the instant before the new file takes its place.
+A file's structure is checked each time that it's opened. Each save compares the file with what this desk last read or wrote, and stops if they differ. After your first change, they're also compared every two seconds and on quitting. That can't see a write by another kind of program in the instant before the new file takes its place.

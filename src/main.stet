@@ -26,23 +26,29 @@ Options is cli.Cli { file as "FILE" }
 const time_to_stop = 5s
 
 const save_delay = 250ms
-const retry_delay = 2s
+const recheck_delay = 2s
 
 // A file is only ever written by an update, which sees what it replaces, or under a new name.
 claim never uses files except [files.read, io.update, io.save_new]
 
 type State { app: App, storage: Storage }
 
-// Work goes on after a save has failed, and the save is tried again.
+// A change is saved soon. Between changes, a slower timer retries a save that failed, and notices
+// if the file no longer holds one that succeeded.
 fn autosave(edit state: State) {
   if not state.storage.is_behind(state.app.desk.khipu) {
     state.app.save_status = if state.storage.has_file() { :saved } else { :no_file }
-    return
+  } else if state.app.save_status is not :failed(_) {
+    state.app.save_status = :saving
   }
 
-  has_failed = state.app.save_status is :failed(_)
-  if not has_failed { state.app.save_status = :saving }
-  if ui.every("save", if has_failed { retry_delay } else { save_delay }) {
+  is_due = if state.app.save_status is :saving {
+    ui.every("save", save_delay)
+  } else {
+    ui.every("recheck", recheck_delay)
+  }
+
+  if is_due {
     state.storage.save(state.app.desk.khipu) catch e { state.app.save_status = :failed("{e}") }
   }
 }

@@ -226,3 +226,16 @@ test "whatever happens to the file, the work ends up on disk and the screen is h
     }
   })
 }
+
+test "a desk that only looks doesn't mind what happens to its file" with scenarios {
+  scenarios.run(main, autostart: false, () => {
+    write_file("k.json", file_format.encode(sketch("5")))
+    desk = start("k.json")
+    if each(true, false) { write_file("k.json", "someone else's") } else { remove_file("k.json") }
+    left = read_file("k.json")
+    scenarios.wait(3s)
+
+    expect not screen(desk).contains("NOT SAVED") and quit(desk) == 0
+    expect read_file("k.json") == left and read_file("rescued-khipu-1.json") is none
+  })
+}

@@ -17,8 +17,10 @@ pub type Storage {
   // The contents that may be replaced. A save that fails may have taken effect or not, so there are
   // then two.
   own_contents: List<Frozen<List<u8>>>,
-  // The khipu that needs no saving, or none if a save has failed.
+  // The khipu that was last read or written, or none if a save has failed.
   saved: Frozen<Khipu>?,
+  // Until there's been a change to save, this desk has nothing to lose.
+  has_work: Bool = false,
 }
 
 // If there's no file, this returns `fresh`, and the file is made at the first change.
@@ -36,14 +38,25 @@ pub fn open(take path: Path, take fresh: Khipu) -> (Storage, Khipu) {
 pub fn Storage.has_file(self) -> Bool { not @own_contents.is_empty() }
 pub fn Storage.is_behind(self, khipu: Frozen<Khipu>) -> Bool { @saved != khipu }
 
+// A file that can't be read may have lost the work too. Saving again will say what's wrong with it.
+fn Storage.is_intact(self) -> Bool {
+  found = io.read(@path) catch io.Error(_) { return false }
+  @own_contents.any(own => own.value == found)
+}
+
+// Call this even if the khipu hasn't changed, since its file may have been replaced or removed.
 pub fn Storage.save(edit self, khipu: Frozen<Khipu>) {
   // A khipu counts as saved only once its own file has been written, so a failed save is retried.
   claim before io.update(path, _, _, _) { identical(path, old @path) }
   claim if succeeds and old @saved != khipu { io.update returned _ }
   claim if succeeds { @saved == khipu } else { @saved is none }
 
-  if not @is_behind(khipu) { return }
-  @saved = none
+  // Once there's work to lose, no save succeeds without writing the file or finding it intact.
+  claim @has_work == (old @has_work or old @saved != khipu)
+  claim if succeeds and @has_work { io.update returned _ or Storage.is_intact returned true }
+
+  if not @is_behind(khipu) and (not @has_work or @is_intact()) { return }
+  (@saved, @has_work) = (none, true)
   contents = Frozen.of(file_format.encode(khipu.value).into_bytes())
   io.update(@path, wait: longest_wait, found => {
     if found is some(bytes) and not @own_contents.any(own => own.value == bytes) {
