@@ -1,17 +1,21 @@
 #!/usr/bin/env python3
 """Opens khipus through symbolic links in the built program, whose limits have to allow them."""
 import fcntl
+import itertools
 import json
 import os
 import pty
 import select
 import struct
 import subprocess
+import tempfile
 import termios
 import time
 
+SAMPLE_CORDS = 17
 
-def add_pendant(arguments, folder):
+
+def add_pendant(arguments, folder, once_open=lambda: None):
     keyboard, terminal = pty.openpty()
     fcntl.ioctl(terminal, termios.TIOCSWINSZ, struct.pack("4H", 24, 80, 0, 0))
     command = [os.environ["PROGRAM"], *arguments]
@@ -23,6 +27,7 @@ def add_pendant(arguments, folder):
             if select.select([keyboard], [], [], 0.05)[0]:
                 shown += os.read(keyboard, 65536)
             if b"quit" in shown:
+                once_open()
                 os.write(keyboard, b"pq")
                 shown = b""
         return program.returncode
@@ -37,10 +42,42 @@ def cords_in(path):
         return len(json.load(file)["khipu"]["cords"])
 
 
+def write_khipu(path, cords):
+    with open(path, "w") as file:
+        json.dump({"khipu": {"is_invented": True, "cords": [{"depth": 0}] * cords}}, file)
+
+
+def check(arguments, link, target, exists):
+    """Runs in home/, where `link` leads to `target`. The khipu is drive/k.json."""
+    top = os.path.abspath(tempfile.mkdtemp(dir="."))
+    home, real = f"{top}/home", f"{top}/drive/k.json"
+    os.makedirs(f"{home}/inner")
+    os.mkdir(f"{top}/drive")
+    os.symlink(f"{top}/{target}", f"{home}/{link}")
+    if exists:
+        write_khipu(real, 100)
+
+    case = (arguments, link, exists)
+    assert add_pendant([word.format(home=home) for word in arguments], home) == 0, case
+    assert os.path.islink(f"{home}/{link}"), case
+    before = 100 if exists else SAMPLE_CORDS if "--sample" in arguments else 0
+    assert cords_in(real) == before + 1, case
+
+
+# However the user names the file, a link on the way to it is followed, and stays a link.
+for exists in [True, False]:
+    check([], "khipu.json", "drive/k.json", exists)
+    check(["--sample"], "invented-sample.json", "drive/k.json", exists)
+    for options, start, place in itertools.product(
+        [[], ["--sample"]], ["", "{home}/"], ["", "inner/", "../"]
+    ):
+        check(options + [f"{start}{place}k.json"], f"{place}k.json", "drive/k.json", exists)
+        check(options + [f"{start}{place}museum/k.json"], f"{place}museum", "drive", exists)
+
+# The limits allow a rescue too, but it never goes through a link that has taken its name.
 os.mkdir("home")
-os.mkdir("drive")
-with open("drive/k.json", "w") as file:
-    json.dump({"khipu": {"cords": [{"depth": 0}]}}, file)
-os.symlink("../drive", "home/museum")
-assert add_pendant(["museum/k.json"], "home") == 0
-assert cords_in("drive/k.json") == 2
+write_khipu("other.json", 7)
+os.symlink("../other.json", "home/rescued-khipu-1.json")
+assert add_pendant([], "home", lambda: write_khipu("home/khipu.json", 5)) == 1
+assert [cords_in(name) for name in ["other.json", "home/khipu.json"]] == [7, 5]
+assert cords_in("home/rescued-khipu-2.json") == 1
