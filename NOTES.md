@@ -26,6 +26,7 @@
 - Labels such as P2s1 follow from where a cord hangs, so adding or removing a cord renumbers those after it.
 - Undo goes back to the start of the session, and isn't saved. Nor is text that hasn't been accepted with Enter.
 - A file is made at the first change. One that's damaged, or has a field that this version doesn't know, is refused and left alone.
+- A symbolic link to the file or its folder is followed, and stays a link.
 - After the first change, a file that's removed or renamed while the desk is open is made again. A desk that has changed nothing writes nothing, whatever happens to its file.
 - `--sample` reopens a sample that was changed, and refuses a file that holds a khipu which isn't invented.
 - The exit code is 0 after `q`, 130 after Ctrl-C, 2 for a wrong option, and 1 if the file can't be opened or saved or there's no terminal.
