@@ -283,3 +283,7 @@ test "no keys edit the khipu until its matches are closed" (choices: List<u8>) {
       and sitting.app.mode is :browsing | :listing_terms | :help
   }
 }
+
+test "README's keys record 205 on a new pendant, the second time too" {
+  expect after("", ["pl5{up}{up}ss", "pl5{up}{up}ss"]).khipu() == sketch("205 205")
+}
