@@ -105,6 +105,11 @@ pub fn Desk.apply(edit self, change: Edit) {
     identical(self, old self)
   }
 
+  // The next knot goes in the units of a new cord. No other edit moves the cursor up or down.
+  claim if succeeds {
+    @cursor.position == if change is :add_pendant | :add_cord(_) { 0 } else { old @cursor.position }
+  }
+
   // Whatever it replaces is kept for undo.
   claim if @khipu == old @khipu {
     identical(self, old self)
