@@ -61,7 +61,7 @@ These hold for every khipu, in any call that returns. It isn't proved that the p
 **Editing**
 - Each edit makes the change that it names, and no other, on that cord or any other. So a color leaves the note, untying leaves the doubt, new knots leave the overrule, and an overrule leaves all that was observed.
 - An edit is refused just when there's no cord for it or no knot to untie, and then nothing changes.
-- A new cord is bare and hangs where it was asked for. A cord is removed with its subsidiaries and no others. Every subsidiary has a cord to hang from.
+- A new cord is bare, hangs where it was asked for, and has the cursor on its units. A cord is removed with its subsidiaries and no others. Every subsidiary has a cord to hang from.
 - Each change can be undone, and undo and redo bring back exactly the version before or after.
 - Moving the cursor, searching and stepping change neither the khipu nor its history, and no key edits it on the screens that show a sum or the help.
 - The proof starts at the edit. That each key asks for the right edit or search, with the text that was typed, is only tested.

@@ -121,7 +121,9 @@ pub fn Desk.apply(edit self, change: Edit) {
   cord = apply_to(edit khipu, @cursor, change)
   if khipu == @khipu.value { return }
 
-  @past.push(@switch_to(Version { khipu: Frozen.of(khipu), cursor: Cursor { ..@cursor, cord } }))
+  is_new_cord = khipu.cords.size > @khipu.cords.size
+  cursor = Cursor { cord, position: if is_new_cord { 0 } else { @cursor.position } }
+  @past.push(@switch_to(Version { khipu: Frozen.of(khipu), cursor }))
   @future.clear()
 }
 

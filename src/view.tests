@@ -19,7 +19,7 @@ test "an empty desk says how to begin" {
 }
 
 test "single keys build a khipu" {
-  sitting = after("", ["pl5{up}{up}ss", "b{down}sss{down}e", "al9", "pl7"])
+  sitting = after("", ["pl5{up}{up}ss", "b{up}sss{down}e", "al9", "pl7"])
   expect sitting.khipu() == sketch("205 >31 >9 7")
   expect sitting.screen.contains("Proposed value 7 = 7×1")
   expect sitting.screen.contains("At ×1: 1 long knot of 7 turns")
