@@ -81,3 +81,11 @@ test "a doubt is drawn at its position, even an empty one" {
     else panic("two lines have a doubt")
   expect marked.contains("{place_value(position)} ▶?") and values.ends_with("205?")
 }
+
+test "a badge doesn't cover the count of cords out of view" {
+  var desk = Desk.new(sketch("0 ".repeat(8) + "1 2 3" + " 0".repeat(125)))
+  desk.find_sums(:beside)
+  desk.go_to_cord(0)
+  lines = drawn(desk, 84, 12).lines()
+  expect lines[1].ends_with(" {136 - lines[0].words().count()} ▶")
+}
