@@ -89,3 +89,18 @@ test "a badge doesn't cover the count of cords out of view" {
   lines = drawn(desk, 84, 12).lines()
   expect lines[1].ends_with(" {136 - lines[0].words().count()} ▶")
 }
+
+test "at any width, each pendant in view has its mark, and the rest are counted" {
+  // These widths leave each amount of room that there can be after the last column.
+  (cords, columns) = (each(9, 60, 150, 1200), each(77..84))
+  var desk = Desk.new(sketch("1 1 2 ".repeat(cords / 3)))
+  if each(true, false) { desk.find_sums(:beside) }
+  desk.go_to_cord(each(0, cords / 2 + 1, cords - 1))
+
+  lines = drawn(desk, columns, 12).lines()
+  numbers = lines[0].words().map(label => label[1..].to_int() else panic("it's a pendant"))
+  (before, after) = (numbers[0] - 1, cords - numbers[numbers.size - 1])
+  expect lines[1].starts_with(if before > 0 { "◀ {before} " } else { "━" })
+  expect lines[1].ends_with(if after > 0 { " {after} ▶" } else { "━" })
+  expect lines[1].char_list().count(char => char is '┯' | '=' | '+' | 'Σ') == numbers.size
+}
