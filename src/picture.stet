@@ -43,7 +43,10 @@ data Layout {
 
 fn Layout.new(desk: Desk, columns: Size, body_rows: Size) -> Layout {
   (khipu, cursor) = (desk.khipu.value, desk.cursor)
-  in_view = max((columns - gutter_width) / column_width, 1)
+
+  // The last column has room for one digit of the count of cords beyond it. Any more need a margin.
+  margin = "{khipu.cords.size}".size - 1
+  in_view = max((columns - gutter_width - margin) / column_width, 1)
   first = max(min(first_in_view(desk, in_view), khipu.cords.size - in_view), 0)
   tallest = khipu.cords.map(cord => cord.observed.clusters.size).max() else 0
   positions = max(max(tallest, cursor.position + 1), min_positions)
