@@ -25,6 +25,7 @@
 - While matches are shown, no key edits the khipu.
 - Labels such as P2s1 follow from where a cord hangs, so adding or removing a cord renumbers those after it.
 - Undo goes back to the start of the session, and isn't saved. Nor is text that hasn't been accepted with Enter.
+- Esc and a key that arrives within 50 ms of it are read as Alt and that key, so they don't cancel.
 - A file is made at the first change. One that's damaged, or has a field that this version doesn't know, is refused and left alone.
 - A symbolic link to the file or its folder is followed, and stays a link.
 - After the first change, a file that's removed or renamed while the desk is open is made again. A desk that has changed nothing writes nothing, whatever happens to its file.

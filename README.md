@@ -69,7 +69,8 @@ These hold for every khipu, in any call that returns. It isn't proved that the p
 **Saving**
 - Every khipu reads back from its JSON exactly as it was written.
 - Files are written only by an update that sees what it replaces, or under a name that's free. A rescue replaces nothing, and a change counts as saved only after an update of its own file has succeeded.
-- That the update writes that JSON and refuses to replace another program's work, and that each change is saved soon and on quitting, are only tested.
+- After your first change, no save succeeds without writing the file or checking that it still holds your work.
+- The check itself is only tested. So are writing that JSON, refusing to replace another program's work, saving soon and on quitting, and the word "saved" on the screen.
 
 **The sample**
 - No edit, undo or redo changes whether a khipu is marked as invented, and every screen of such a khipu asks for its label to be drawn. That the sample is so marked, and that the label can be read, are only tested.
@@ -79,7 +80,7 @@ Besides the jobs named above:
 - The sums, badges and values on the screen are compared with a plain search, on generated khipus with damage, doubts and overrules.
 - The keys, the picture and the wording are tested, with generated input too.
 - Writing the file is tested with a failing disk, crashes, two desks at once and another program's generated changes.
-- The built program is run on 2,000 pendants, where a search takes about 0.2 s, and is ended abruptly.
+- The built program is run on 2,000 pendants, where a search takes about 0.2 s. It's also ended abruptly, and given files through symbolic links.
 
 ## What's checked as it runs
 A file's structure is checked each time that it's opened. Each save compares the file with what this desk last read or wrote, and stops if they differ. After your first change, they're also compared every two seconds and on quitting. That can't see a write by another kind of program in the instant before the new file takes its place.
