@@ -1,10 +1,7 @@
 # Notes
 
 ## Open questions about the spec
-- **Must a "run of neighbors" touch the cord?** The spec can be read both ways, so there are two searches. `f` finds runs that touch the cord: on its left, on its right or around it. `F` also finds runs farther away.
-- **Who are a cord's neighbors?** Here they are the cords that hang from the same cord: pendants with pendants, and subsidiaries with the other subsidiaries of their parent. A subsidiary's value is never added to its parent's.
-- **May a researcher overrule a broken or unreadable cord?** The spec allows overruling, and also says that such a cord never supports a match. The second rule wins: the number is kept as a conjecture, and the cord's value stays unknown until the damage mark is taken off.
-- **Which sums are trivial?** Here: a total of zero, a run with fewer than two cords above zero, and a sum repeated with zero cords added at its ends.
+- **Does changing a verdict change when it was judged?** Lapsed sums are listed "earliest judged first". Here a sum keeps its place when `k` replaces `j` or its comment changes. One that's forgotten and judged again goes last.
 
 ## Rules that must always hold
 1. A broken or unreadable cord has an unknown value. It is never counted as zero, skipped over, or part of a match.
@@ -14,15 +11,30 @@
 5. Reading, overruling and searching never change what I recorded.
 6. Every knot, doubt and note comes back as I entered it. An edit changes only what it names, and a save never destroys a file that I didn't mean it to.
 7. The sample is always labeled as invented.
+8. A verdict stays with the cords that I gave it to, until I forget it or undo it.
+9. A sum is listed or reported as standing only if it's exact now and rests on no unknown cord.
+10. Judging and reporting change no cord, and a report replaces no file.
 
 ## Other rules
+- `f` finds runs that touch their cord: on its left, on its right or around it. `F` also finds runs farther away.
+- A cord's neighbors hang from the same cord: pendants with pendants, and subsidiaries with the other subsidiaries of their parent. A subsidiary's value is never added to its parent's.
+- An overrule of a broken or unreadable cord is kept as a conjecture. The cord stays unknown until the damage mark is taken off.
+- A sum is trivial if its total is zero, its run has fewer than two cords above zero, or it repeats another with zero cords added at its ends.
 - A position whose knots come to more than nine isn't carried. The cord is unknown until it's overruled.
 - A cord with no knots reads as zero, and so does one that was just added.
 - A doubt doesn't make a cord unknown. The cord can be in a match, which then names it.
 - Unconventional knots, such as a long knot in the tens, are still read, and the cord is marked as unusual.
 - An overrule stays in force when the cord's knots change, until it's cleared.
 - A run may pass over cords of zero, and a run that has only zeros between it and its cord counts as beside it.
-- While matches are shown, no key edits the khipu.
+- While matches or the judged sums are shown, keys change verdicts and their comments, and nothing else in the khipu.
+- A verdict belongs to a sum's total and to every cord of its run, zeros included, whichever search found it. Both searches list every match in the same order, whatever its verdict.
+- `k` and `j` replace each other and leave the comment. `m` and `z` are refused on a sum with no verdict. Each verdict, comment or forgetting is one change to undo, and repeating a verdict is none.
+- `o` looks only among the matches of the search that's open, and stays put if the one that's shown is the last to judge.
+- A judged sum stands while `F` would find it on exactly its cords. Otherwise it has lapsed, for the first reason that applies: "a cord was removed", "a cord is unknown" (one of its own), "no longer a sum". It keeps its verdict and comment, and can stand again. Only undo brings back a removed cord.
+- A match shows three rows of its comment. Enter, `K` and the report show all of it.
+- `K` lists the standing sums in `F`'s order, and then the lapsed ones, earliest judged first and without values. It opens with the first chosen, and Esc goes back to the match if one was shown.
+- `w` writes `khipu-report-N.txt` in the working folder, with the lowest N from 1 that's free. It isn't a change to the khipu, and if it fails, work goes on.
+- The report cuts nothing short. It has the title and any invented label, every cord, the kept sums that stand, how many of `F`'s sums are kept, rejected and unjudged, and how many verdicts have lapsed.
 - Labels such as P2s1 follow from where a cord hangs, so adding or removing a cord renumbers those after it.
 - Undo goes back to the start of the session, and isn't saved. Nor is text that hasn't been accepted with Enter.
 - Esc and a key that arrives within 50 ms of it are read as Alt and that key, so they don't cancel.
