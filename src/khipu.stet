@@ -1,6 +1,7 @@
-// The record of a khipu: its cords, and what the researcher saw on each. Nothing here turns knots
-// into numbers.
+// The record of a khipu: its cords, what the researcher saw on each, and the verdicts on its sums.
+// Nothing here turns knots into numbers.
 import json { Json }
+import ./verdict { Decision, Splice, SumCords, Verdict }
 
 pub type Turns = Int where it >= 2
 pub type Knot = single | long(Turns) | figure_eight
@@ -28,17 +29,28 @@ pub type Overrule = number(Digits) | unknown
 pub data Cord { depth: Size, observed: Observation = Observation {}, overrule: Overrule? = none }
 
 // `cords` runs from left to right, and each cord is followed by all that hang from it. They're
-// frozen so that the versions which are kept for undo can share them.
+// frozen so that the versions which are kept for undo can share them. So are `verdicts`, which are
+// in the order that they were first given.
 pub type Khipu {
   pub title: Text = "",
   pub is_invented: Bool = false,
   pub main_cord_color: Text = "",
   pub note: Text = "",
   pub readonly cords: List<Frozen<Cord>> = [],
+  pub readonly verdicts: List<Frozen<Verdict>> = [],
 }
   // Every subsidiary has a cord to hang from.
   claim every at in 0..@cords.size {
     @cords[at].depth == 0 or (at > 0 and @cords[at].depth - 1 <= @cords[at - 1].depth)
+  }
+  // No verdict names a place past the last cord, where it would pass to the next one that's added.
+  claim every verdict in @verdicts { verdict.cords.is_within(@cords.size) }
+  // No sum has two verdicts. Two that have lost cords may look alike.
+  // allow(slow-guard): verdicts are given one at a time, by hand, and this runs only on opening.
+  claim every later in 0..@verdicts.size {
+    every earlier in 0..later {
+      @verdicts[earlier].cords != @verdicts[later].cords or @verdicts[later].cords.has_removed()
+    }
   }
 
 pub Khipu is Json
@@ -74,6 +86,7 @@ pub fn Khipu.add_cord(edit self, placement: Placement, at: Size) -> Size {
   index = if placement is :before { at } else { @branch_end(at) }
   depth = if placement is :below { @cords[at].depth + 1 } else { @cords[at].depth }
   @cords.insert(index, Frozen.of(Cord { depth }))
+  @verdicts = following(@verdicts, Splice { start: index, end: index, added: 1 })
   index
 }
 
@@ -81,7 +94,17 @@ pub fn Khipu.add_cord(edit self, placement: Placement, at: Size) -> Size {
 pub fn Khipu.remove_cord(edit self, at: Size) {
   require at < @cords.size
 
-  @cords.remove_range(at, @branch_end(at))
+  end = @branch_end(at)
+  @cords.remove_range(at, end)
+  @verdicts = following(@verdicts, Splice { start: at, end, added: 0 })
+}
+
+// A verdict whose cords haven't moved stays shared with the earlier versions.
+fn following(verdicts: [Frozen<Verdict>], splice: Splice) -> List<Frozen<Verdict>> {
+  verdicts.map(given => {
+    cords = given.cords.after(splice)
+    if cords == given.cords { given } else { Frozen.of(Verdict { ..given.value, cords }) }
+  })
 }
 
 pub fn Khipu.observe(edit self, at: Size, take observed: Observation) {
@@ -101,6 +124,34 @@ pub fn Khipu.overrule(edit self, at: Size, take overrule: Overrule?) {
   }
 
   @cords[at].edit_value(cord => cord.overrule = overrule)
+}
+
+// Returns the index of the verdict on the sum of exactly these cords.
+pub fn Khipu.find_verdict(self, cords: SumCords) -> Size? {
+  @verdicts.find_where(given => given.cords == cords)
+}
+
+// A sum that has been judged before keeps its comment, and its place among the verdicts.
+pub fn Khipu.judge(edit self, take cords: SumCords, decision: Decision) {
+  require cords.is_within(@cords.size) and not cords.has_removed()
+
+  if @find_verdict(cords) is some(index) {
+    @verdicts[index].edit_value(given => given.decision = decision)
+  } else {
+    @verdicts.push(Frozen.of(Verdict { cords, decision }))
+  }
+}
+
+pub fn Khipu.comment(edit self, index: Size, take comment: Text) {
+  require index < @verdicts.size
+
+  @verdicts[index].edit_value(given => given.comment = comment)
+}
+
+pub fn Khipu.forget(edit self, index: Size) {
+  require index < @verdicts.size
+
+  _ = @verdicts.remove(index)
 }
 
 // Returns the pendant that the cord `at` hangs from, or is.

@@ -56,3 +56,33 @@ test "positions can be opened and closed" {
   observed.remove_position(1)
   expect observed.clusters.is_empty()
 }
+
+test "a verdict follows its cords, and a removed cord's place never passes to another" {
+  var khipu = branching()
+  khipu.judge(SumCords { total: 0, run: [2, 4] }, :kept)
+  _ = khipu.add_cord(:before, 1)
+  expect khipu.verdicts[0].cords == SumCords { total: 0, run: [3, 5] }
+
+  khipu.remove_cord(2)
+  expect khipu.verdicts[0].cords == SumCords { total: 0, run: [none, 3] }
+
+  khipu.remove_cord(3)
+  expect khipu.add_pendant() == 3
+  expect khipu.verdicts[0].cords == SumCords { total: 0, run: [none, none] }
+}
+
+test "judging a sum again keeps its comment and its place, and forgetting it doesn't" {
+  (first, second) = (SumCords { total: 0, run: [1, 2] }, SumCords { total: 0, run: [1, 2, 3] })
+  var khipu = branching()
+  khipu.judge(first, :kept)
+  khipu.judge(second, :kept)
+  khipu.comment(0, "same color")
+  khipu.judge(first, :rejected)
+  expect khipu.verdicts[0].value
+    == Verdict { cords: first, decision: :rejected, comment: "same color" }
+
+  khipu.forget(0)
+  khipu.judge(first, :kept)
+  expect khipu.verdicts.map(given => given.value)
+    == [Verdict { cords: second, decision: :kept }, Verdict { cords: first, decision: :kept }]
+}
