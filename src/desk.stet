@@ -5,6 +5,7 @@ part desk_edits
 import ./khipu { Cluster, Cord, Khipu, Knot, Observation, Overrule, Placement }
 import ./search { Match }
 import ./sums { Reach }
+import ./verdict { Decision, SumCords, Verdict }
 
 // Position 0 is the one farthest from the main cord. `cord` is 0 while there are no cords.
 pub data Cursor { cord: Size = 0, position: Size = 0 }
@@ -22,6 +23,9 @@ pub type Mark =
   | color(Text)
   | note(Text)
 
+// A change to the verdicts. `index` says which of the khipu's verdicts is meant.
+pub type Judgment = decide(SumCords, Decision) | comment(index: Size, Text) | forget(index: Size)
+
 pub type Edit =
   // After the pendant that the cursor is on or under.
   | add_pendant
@@ -32,11 +36,13 @@ pub type Edit =
   | title(Text)
   | main_cord_color(Text)
   | khipu_note(Text)
+  | judgment(Judgment)
 
 // An edit that was asked for can't be made.
 pub table Refusal | message: Str {
   no_cord         | "There's no cord yet."
   no_knot         | "There's no knot at this position."
+  no_verdict      | "This sum has no verdict yet. Press k to keep it, or j to reject it."
   nothing_to_undo | "There's nothing to undo."
   nothing_to_redo | "There's nothing to redo."
 }
@@ -97,6 +103,11 @@ pub fn Desk.apply(edit self, change: Edit) {
       and every at, cord in old @khipu.cords { @khipu.cords[at].observed == cord.observed }
   }
 
+  // Judging changes no cord, and leaves the same match on the screen.
+  claim if change is :judgment(_) {
+    @khipu.cords == old @khipu.cords and identical(@findings, old @findings)
+  }
+
   // An edit changes what it names, and nothing else. One that's refused changes nothing.
   claim fails == is_refused(old @khipu.value, old @cursor, change)
   claim if succeeds {
@@ -123,7 +134,9 @@ pub fn Desk.apply(edit self, change: Edit) {
 
   is_new_cord = khipu.cords.size > @khipu.cords.size
   cursor = Cursor { cord, position: if is_new_cord { 0 } else { @cursor.position } }
+  findings = if change is :judgment(_) { @findings } else { none }
   @past.push(@switch_to(Version { khipu: Frozen.of(khipu), cursor }))
+  @findings = findings
   @future.clear()
 }
 
@@ -198,6 +211,7 @@ fn apply_to(edit khipu: Khipu, cursor: Cursor, change: Edit) -> Size {
     :title(text) => khipu.title = text
     :main_cord_color(text) => khipu.main_cord_color = text
     :khipu_note(text) => khipu.note = text
+    :judgment(judgment) => judge(edit khipu, judgment)
     :add_pendant | :add_cord(:before | :after) if khipu.cords.is_empty() =>
       return khipu.add_pendant()
     _ if khipu.cords.is_empty() => fail Refusal.no_cord
@@ -209,6 +223,18 @@ fn apply_to(edit khipu: Khipu, cursor: Cursor, change: Edit) -> Size {
   }
 
   nearest_cord(khipu, at)
+}
+
+fn judge(edit khipu: Khipu, judgment: Judgment) {
+  match judgment {
+    :decide(cords, decision) => {
+      if cords.has_removed() or not cords.is_within(khipu.cords.size) { fail Refusal.no_cord }
+      khipu.judge(cords, decision)
+    }
+    :comment(index, _) | :forget(index) if index >= khipu.verdicts.size => fail Refusal.no_verdict
+    :comment(index, text) => khipu.comment(index, text)
+    :forget(index) => khipu.forget(index)
+  }
 }
 
 fn marked(take observed: Observation, position: Size, mark: Mark) -> Observation {

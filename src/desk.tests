@@ -73,7 +73,7 @@ test "stepping through the matches moves the cursor, and goes around" {
   expect visited == [3, 7, 0, 7]
 }
 
-test "any change to the khipu closes the matches" {
+test "an edit or an undo closes the matches, unless it's a judgment" {
   var desk = Desk.new(sketch("50 20 30"))
   desk.apply(:title("Test"))
   desk.find_sums(:beside)
@@ -82,10 +82,39 @@ test "any change to the khipu closes the matches" {
   expect desk.findings is none
 }
 
+test "a judgment leaves the same match open, and is one change" {
+  var desk = Desk.new(sketch("50 20 30 7 37"))
+  cords = SumCords { total: 4, run: [2, 3] }
+  desk.apply(:judgment(:decide(cords, :kept)))
+  desk.find_sums(:beside)
+  desk.step_findings(1)
+  before = copy desk
+  desk.apply(:judgment(:decide(cords, :kept)))
+  expect desk == before
+
+  desk.apply(:judgment(each(Judgment.decide(cords, :rejected), :comment(0, "why"), :forget(0))))
+  expect desk.findings == before.findings and desk.cursor == before.cursor
+  expect desk.khipu != before.khipu and desk.khipu.cords == before.khipu.cords
+  desk.undo()
+  expect desk.khipu == before.khipu
+}
+
+test "a judgment of what isn't there is refused" {
+  var desk = Desk.new(sketch("50 20 30"))
+  expect desk.apply(:judgment(each(Judgment.comment(0, "why"), :forget(0)))) fails :no_verdict
+  for place in [3, none] {
+    expect desk.apply(
+      :judgment(:decide(SumCords { total: 0, run: [1, place] }, :kept))
+    ) fails :no_cord
+  }
+}
+
 type Step = change(Edit) | go_to(Int) | up | down
 
 test "every edit can be undone and redone" (steps: List<Step>) {
-  var desk = Desk.new(sketch("50 >2 20 30x"))
+  var khipu = sketch("50 >2 20 30x")
+  khipu.judge(SumCords { total: 0, run: [2, 3] }, :kept)
+  var desk = Desk.new(khipu)
   var versions: List<Khipu> = [desk.khipu.value]
   for step in steps {
     match step {

@@ -3,8 +3,16 @@
 part of desk
 
 // An edit needs a cord unless it's about the whole khipu or hangs the first pendant, and untying
-// needs a knot.
+// needs a knot. A judgment needs the cords or the verdict that it names.
 spec fn is_refused(khipu: Khipu, cursor: Cursor, change: Edit) -> Bool {
+  if change is :judgment(judgment) {
+    return match judgment {
+      :decide(cords, _) => not is_hanging(khipu, cords.total)
+        or any place in cords.run { not is_hanging(khipu, place) }
+      :comment(index, _) | :forget(index) => index >= khipu.verdicts.size
+    }
+  }
+
   if khipu.cords.is_empty() {
     return change is :add_cord(:below) | :remove_cord | :overrule(_) | :mark(_)
   }
@@ -12,6 +20,10 @@ spec fn is_refused(khipu: Khipu, cursor: Cursor, change: Edit) -> Bool {
   change is :mark(:untie)
     and khipu.cords.get(cursor.cord) is some(cord)
     and seen_at(cord.observed, cursor.position).knots.is_empty()
+}
+
+spec fn is_hanging(khipu: Khipu, place: Size?) -> Bool {
+  place is some(at) and at < khipu.cords.size
 }
 
 // `landed` is the cord that the cursor is on afterward, which is the new one if one was added.
@@ -23,7 +35,7 @@ spec fn is_edited(before: Khipu, after: Khipu, cursor: Cursor, change: Edit, lan
     and after.main_cord_color
       == (if change is :main_cord_color(text) { text } else { before.main_cord_color })
     and match change {
-      :title(_) | :khipu_note(_) | :main_cord_color(_) => after.cords == before.cords
+      :title(_) | :khipu_note(_) | :main_cord_color(_) | :judgment(_) => after.cords == before.cords
       :add_pendant | :add_cord(_) => has_new_cord(before, after, landed)
         and hangs_as_asked(before, at, change, landed, after.cords[landed].depth)
       :remove_cord => lacks_branch(before, after, at)
@@ -34,6 +46,53 @@ spec fn is_edited(before: Khipu, after: Khipu, cursor: Cursor, change: Edit, lan
           == Cord { ..before.cords[at].value, observed: after.cords[at].observed }
         and is_marked(before.cords[at].observed, after.cords[at].observed, cursor.position, mark)
     }
+    and match change {
+      :judgment(judgment) => is_judged(before, after, judgment)
+      :add_pendant | :add_cord(_) => verdicts_follow(before, after, landed)
+      :remove_cord => verdicts_follow(before, after, at)
+      else => after.verdicts == before.verdicts
+    }
+}
+
+spec fn is_judged(before: Khipu, after: Khipu, judgment: Judgment) -> Bool {
+  (was, now) = (before.verdicts, after.verdicts)
+  match judgment {
+    :decide(cords, decision) => if was.any(given => given.cords == cords) {
+      now.size == was.size and every at, given in was {
+        now[at].value
+          == if given.cords == cords { Verdict { ..given.value, decision } } else { given.value }
+      }
+    } else {
+      now.size == was.size + 1
+        and now[..was.size] == was
+        and now[was.size].value == Verdict { cords, decision }
+    }
+    :comment(index, comment) => now.size == was.size and every at, given in was {
+      now[at].value == if at == index { Verdict { ..given.value, comment } } else { given.value }
+    }
+    :forget(index) => index < was.size and now == was.without(index)
+  }
+}
+
+// Cords were added or removed at `start`. Every verdict says what it did, about the same cords.
+spec fn verdicts_follow(before: Khipu, after: Khipu, start: Int) -> Bool {
+  growth = after.cords.size - before.cords.size
+  after.verdicts.size == before.verdicts.size and every at, was in before.verdicts {
+    now = after.verdicts[at]
+    now.value == Verdict { ..was.value, cords: now.cords }
+      and is_same_cord(was.cords.total, now.cords.total, start, growth)
+      and now.cords.run.size == was.cords.run.size
+      and every term, place in was.cords.run {
+        is_same_cord(place, now.cords.run[term], start, growth)
+      }
+  }
+}
+
+// `growth` is below zero if cords were removed. One that's gone stays gone.
+spec fn is_same_cord(was: Size?, now: Size?, start: Int, growth: Int) -> Bool {
+  at = was else return now is none
+  if start <= at < start - growth { return now is none }
+  now is some(moved) and moved == if at < start { at } else { at + growth }
 }
 
 // The cord `at` is new and bare, and has taken no subsidiary from another cord.
