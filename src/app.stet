@@ -4,6 +4,7 @@ import ./field { Field }
 import ./khipu { Khipu }
 import ./reading
 import ./sums { Reach }
+import ./verdict { Decision }
 
 pub type Mode =
   | browsing
@@ -62,6 +63,23 @@ pub fn App.find_sums(edit self, reach: Reach) {
   if unknown > 0 {
     @notice.add(" Left out: {unknown.with_noun("unknown cord", "unknown cords")}.")
   }
+}
+
+pub fn App.judge_match(edit self, decision: Decision) {
+  findings = @desk.findings else panic("a match is open")
+  @apply(:judgment(:decide(findings.current().cords(), decision)))
+}
+
+pub fn App.forget_match(edit self) {
+  if @desk.shown_verdict() is some(index) {
+    @apply(:judgment(:forget(index)))
+  } else {
+    @notice = desk.Refusal.no_verdict.message
+  }
+}
+
+pub fn App.step_to_unjudged(edit self) {
+  if not @desk.step_to_unjudged() { @notice = "These sums are all judged." }
 }
 
 // Asks a question about the cord at the cursor, if there is one.

@@ -189,6 +189,24 @@ pub fn Desk.step_findings(edit self, steps: Int) {
   @cursor.cord = findings.current().cord()
 }
 
+// Steps to the next match that has no verdict, which may be all the way around. Returns false if
+// there's none.
+pub fn Desk.step_to_unjudged(edit self) -> Bool {
+  findings = @findings else return false
+  for steps in 1..=findings.matches.size {
+    found = findings.matches.value[(findings.index + steps) % findings.matches.size]
+    if @khipu.find_verdict(found.cords()) is none {
+      @step_findings(steps)
+      return true
+    }
+  }
+
+  false
+}
+
+// The index of the verdict on the match that's being shown.
+pub fn Desk.shown_verdict(self) -> Size? { @khipu.find_verdict((try @findings).current().cords()) }
+
 pub fn Desk.close_findings(edit self) { @findings = none }
 
 // Returns the version that it replaces.

@@ -1,4 +1,4 @@
-// Shows one match at a time, with its arithmetic.
+// Shows one match at a time, with its arithmetic and its verdict.
 import extra/term_ui as ui
 import extra/tui { Style }
 import ./app { App }
@@ -7,26 +7,34 @@ import ./keys { is_typed }
 import ./khipu { Khipu }
 import ./reading
 import ./search { Match, Term }
+import ./verdict { Verdict }
 
-pub const first_hints = "n next  p previous  Enter every term  ←→ look around"
-pub const second_hints = "Esc back to transcribing  f search beside  F search anywhere  q quit"
+pub const first_hints = "k keep  j reject  z forget  o next to judge"
+
+pub const second_hints =
+  "n next  p previous  Enter every term  ←→ look  f/F search  Esc back  q quit"
 
 pub fn summary(khipu: Khipu, findings: Findings, height: ui.Length) {
   (found, labels) = (findings.current(), khipu.labels())
-  ui.panel(heading(findings), height: height, () => ui.with_size((columns, _) => {
+  ui.panel(heading(khipu, findings), height: height, () => ui.with_size((columns, _) => {
     ui.label(equation(found, columns, term => copy labels[term.cord]))
     ui.label(equation(found, columns, term => "{term.value}"), style: Style { bold: true })
     ui.label(caution(khipu, found, labels), style: Style { color: :yellow })
   }))
 }
 
-fn heading(findings: Findings) -> Text {
+fn verdict_on(khipu: Khipu, found: Match) -> Frozen<Verdict>? {
+  khipu.verdicts[try khipu.find_verdict(found.cords())]
+}
+
+fn heading(khipu: Khipu, findings: Findings) -> Text {
+  decision = verdict_on(khipu, findings.current())?.decision.name else "unjudged"
   scope = match findings.reach {
     :beside => "runs beside their cords"
     :anywhere => "runs anywhere in the row"
   }
 
-  "Possible sum {findings.index + 1} of {findings.matches.size} · {scope}"
+  "Possible sum {findings.index + 1} of {findings.matches.size} · {decision} · {scope}"
 }
 
 // An equation that's too long leaves out whole terms and says how many, so it never looks complete.
@@ -64,6 +72,10 @@ fn caution(khipu: Khipu, found: Match, labels: [Text]) -> Text {
 pub fn step(edit app: App) {
   if is_typed('n') or ui.is_pressed(:tab) { app.desk.step_findings(1) }
   if is_typed('p') or ui.is_pressed(:tab, mods: :shift) { app.desk.step_findings(-1) }
+  if is_typed('o') { app.step_to_unjudged() }
+  if is_typed('k') { app.judge_match(:kept) }
+  if is_typed('j') { app.judge_match(:rejected) }
+  if is_typed('z') { app.forget_match() }
   if ui.is_pressed(:enter) { app.mode = :listing_terms }
   if ui.is_pressed(:escape) { app.desk.close_findings() }
 }
@@ -73,11 +85,15 @@ pub fn every_term(khipu: Khipu, findings: Findings) {
   (found, labels) = (findings.current(), khipu.labels())
   terms = found.addends() + [found.total()]
   width = "{found.total().value}".size
-  ui.panel(heading(findings), height: :fill, () => ui.scroll_list("terms", terms.size, at => {
-    term = terms[at]
-    sign = if at == 0 { " " } else if at == terms.size - 1 { "=" } else { "+" }
-    ui.label(
-      "{sign} {"{term.value}".pad_start(width)}  {labels[term.cord]}  {caveat_words(khipu, term)}"
-    )
-  }))
+  ui.panel(
+    heading(khipu, findings),
+    height: :fill,
+    () => ui.scroll_list("terms", terms.size, at => {
+      term = terms[at]
+      sign = if at == 0 { " " } else if at == terms.size - 1 { "=" } else { "+" }
+      ui.label(
+        "{sign} {"{term.value}".pad_start(width)}  {labels[term.cord]}  {caveat_words(khipu, term)}"
+      )
+    }),
+  )
 }

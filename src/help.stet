@@ -24,6 +24,9 @@ const page = """
   The whole khipu
     T  title     C  color of the main cord     N  note
     u  undo      U  redo                       q  quit
+  While a sum is shown
+    k  keep it                   z  forget its verdict
+    j  reject it                 o  go to the next sum with no verdict
 
   How a cord is read
     The lowest position has the units, and an empty position is a zero.

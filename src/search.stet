@@ -5,6 +5,7 @@ import big { Nat }
 import ./khipu { Khipu }
 import ./reading
 import ./sums { Reach, Sum }
+import ./verdict { SumCords }
 
 // The cords that hang from one cord, as indexes into the khipu, and their values.
 pub data Row { cords: List<Size>, values: List<Nat?> }
@@ -191,6 +192,16 @@ pub fn Match.addends(self) -> List<Term> {
   }
 
   terms
+}
+
+// The cords that a verdict on this match is about.
+pub fn Match.cords(self) -> SumCords {
+  var run = List<Size?>()
+  for at in @sum.first..=@sum.last {
+    if at != @sum.cord { run.push(@row.cords[at]) }
+  }
+
+  SumCords { total: @cord(), run }
 }
 
 fn Row.term(self, at: Size) -> Term {

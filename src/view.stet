@@ -7,6 +7,7 @@ import ./field { Field }
 import ./findings_view
 import ./help
 import ./keys { is_typed }
+import ./khipu { Khipu }
 import ./palette { Dye }
 import ./picture
 import ./wording
@@ -20,8 +21,13 @@ const key_style = Style { color: :cyan, bold: true }
 pub fn show(edit app: App) {
   claim if old app.desk.khipu.is_invented { invented_label called }
 
-  // No key edits the khipu while matches or the help are shown.
-  claim if old is_only_looking(app) { app.desk.khipu == old app.desk.khipu }
+  // No key edits the khipu while a match's terms or the help are shown.
+  claim if old app.mode is :listing_terms | :help { app.desk.khipu == old app.desk.khipu }
+
+  // While sums are being judged, no key changes anything in it but the verdicts.
+  claim if old is_judging(app) {
+    has_same_record(app.desk.khipu.value, old app.desk.khipu.value)
+  }
 
   ui.intercept_keys(_ => {
     app.notice.clear()
@@ -43,8 +49,14 @@ pub fn show(edit app: App) {
   }
 }
 
-spec fn is_only_looking(app: App) -> Bool {
-  app.mode is :listing_terms | :help or (app.mode is :browsing and app.desk.findings is not none)
+spec fn is_judging(app: App) -> Bool { app.mode is :browsing and app.desk.findings is not none }
+
+spec fn has_same_record(one: Khipu, other: Khipu) -> Bool {
+  one.cords == other.cords
+    and one.title == other.title
+    and one.is_invented == other.is_invented
+    and one.main_cord_color == other.main_cord_color
+    and one.note == other.note
 }
 
 fn title_bar(app: App) {

@@ -122,6 +122,41 @@ test "a match says which shaky readings it rests on" {
   expect after("60 10 20 30?", ["f"]).screen.contains("rests on P4 (doubted).")
 }
 
+test "a match is kept, rejected or forgotten, and stays on the screen" {
+  (keys, decision) = each(
+    ("", "unjudged"),
+    ("k", "kept"),
+    ("j", "rejected"),
+    ("kj", "rejected"),
+    ("jk", "kept"),
+    ("kz", "unjudged"),
+  )
+  var sitting = after("50 20 30 7 37", ["fn", keys])
+  expect sitting.screen.contains("Possible sum 2 of 2 · {decision} ·")
+  expect sitting.screen.contains("may be a coincidence")
+  sitting.press("\r")
+  expect sitting.screen.contains("Possible sum 2 of 2 · {decision} ·")
+  expect after("50 20 30 7 37", ["fn{keys}n"]).screen.contains("1 of 2 · unjudged")
+}
+
+test "a verdict is the same in both searches, and is undone and redone" {
+  expect after("50 20 30 7 50", ["Fkf"]).screen.contains("1 of 1 · kept")
+  expect after("50 20 30", ["fkj", escape, "uF"]).screen.contains("· kept")
+  expect after("50 20 30", ["fkj", escape, "uuUUF"]).screen.contains("· rejected")
+  expect after("50 20 30", ["fk", escape, "u"]).khipu() == sketch("50 20 30")
+}
+
+test "o goes to the next match with no verdict, and around" {
+  cords = "50 20 30 7 37 50"
+  expect after(cords, ["Fnkpo"]).screen.contains("3 of 3 · unjudged")
+  expect after(cords, ["Fkpjo"]).screen.contains("2 of 3 · unjudged")
+
+  last = after(cords, ["Fkojoo"]).screen
+  expect last.contains("3 of 3 · unjudged") and not last.contains("all judged")
+  done = after(cords, ["Fkojoko"]).screen
+  expect done.contains("3 of 3 · kept") and done.contains("all judged")
+}
+
 test "a search that finds nothing says what it left out" {
   expect after("50 20 0x 30", ["f"]).screen.contains("F looks farther. Left out: 1 unknown cord.")
   expect after("", ["F"]).screen.contains("No sums were found.")
@@ -150,6 +185,16 @@ test "the help lists every letter that does something" {
 
   expect after("5", ["?", "\x1b[F"]).screen.contains("never saved.")
   expect after("5", ["?", escape]).screen.contains("Proposed value 5")
+}
+
+test "the help and the hints give the keys for judging" {
+  hints = after("50 20 30", ["f"]).screen.lines()[22..].join("  ")
+  page = after("5", ["?", "\x1b[6~"]).screen
+  for letter in "kjzo".chars {
+    expect ("  " + hints).contains("  {letter} ") and page.contains("  {letter}  ")
+  }
+
+  expect not hints.contains("…")
 }
 
 test "no keys break the screen" (choices: List<u8>, columns: u8, rows: u8) {
@@ -274,12 +319,14 @@ test "a pasted note keeps its tabs and lines, and none of it is a command" {
   expect after("5", ["n", "\x1b[200~a\tb\r\nXq\x1b[201~", "\r"]).first().note == "a\tb\nXq"
 }
 
-test "no keys edit the khipu until its matches are closed" (choices: List<u8>) {
+test "no keys edit anything but verdicts until the matches are closed" (choices: List<u8>) {
   var sitting = after("50 20 30 7 37", ["f"])
   for choice in choices.first_items(40) {
     if sitting.app.desk.findings is none or sitting.session.has_quit() { break }
     sitting.choose(choice)
-    expect sitting.khipu() == sketch("50 20 30 7 37")
+    var khipu = sitting.khipu()
+    while not khipu.verdicts.is_empty() { khipu.forget(0) }
+    expect khipu == sketch("50 20 30 7 37")
       and sitting.app.mode is :browsing | :listing_terms | :help
   }
 }
