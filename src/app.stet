@@ -70,6 +70,14 @@ pub fn App.judge_match(edit self, decision: Decision) {
   @apply(:judgment(:decide(findings.current().cords(), decision)))
 }
 
+pub fn App.comment_on_match(edit self) {
+  if @desk.shown_verdict() is none {
+    @notice = desk.Refusal.no_verdict.message
+  } else {
+    @ask(:typing(:comment))
+  }
+}
+
 pub fn App.forget_match(edit self) {
   if @desk.shown_verdict() is some(index) {
     @apply(:judgment(:forget(index)))
@@ -94,7 +102,7 @@ pub fn App.ask(edit self, take mode: Mode) {
 
 // An answer that doesn't suit the field is left on the screen, to be corrected.
 pub fn App.answer(edit self, field: Field, text: Str) {
-  if field.to_edit(text) is some(change) {
+  if field.to_edit(@desk, text) is some(change) {
     @apply(change)
   } else {
     @notice = "That can't be used here. Correct it, or press Esc."

@@ -8,19 +8,39 @@ import ./khipu { Khipu }
 import ./reading
 import ./search { Match, Term }
 import ./verdict { Verdict }
+import ./wording
 
-pub const first_hints = "k keep  j reject  z forget  o next to judge"
+pub const first_hints = "k keep  j reject  m comment  z forget  o next to judge"
 
 pub const second_hints =
   "n next  p previous  Enter every term  ←→ look  f/F search  Esc back  q quit"
 
-pub fn summary(khipu: Khipu, findings: Findings, height: ui.Length) {
+// The panel grows by up to this many rows for a comment.
+const max_comment_rows = 3
+
+pub fn summary(khipu: Khipu, findings: Findings, height: Size) {
   (found, labels) = (findings.current(), khipu.labels())
-  ui.panel(heading(khipu, findings), height: height, () => ui.with_size((columns, _) => {
-    ui.label(equation(found, columns, term => copy labels[term.cord]))
-    ui.label(equation(found, columns, term => "{term.value}"), style: Style { bold: true })
-    ui.label(caution(khipu, found, labels), style: Style { color: :yellow })
-  }))
+  comment = comment_on(khipu, found)
+  room: ui.Length = if comment is none {
+    :fixed(height)
+  } else {
+    :at_most(height + max_comment_rows)
+  }
+
+  ui.panel(
+    heading(khipu, findings),
+    height: room,
+    () => ui.with_size(height: :fit, (columns, _) => {
+      ui.label(equation(found, columns, term => copy labels[term.cord]))
+      ui.label(equation(found, columns, term => "{term.value}"), style: Style { bold: true })
+      ui.label(caution(khipu, found, labels), style: Style { color: :yellow })
+      if comment is some(text) { ui.text(text) }
+    }),
+  )
+}
+
+fn comment_on(khipu: Khipu, found: Match) -> Text? {
+  wording.comment((try verdict_on(khipu, found)).value)
 }
 
 fn verdict_on(khipu: Khipu, found: Match) -> Frozen<Verdict>? {
@@ -75,25 +95,25 @@ pub fn step(edit app: App) {
   if is_typed('o') { app.step_to_unjudged() }
   if is_typed('k') { app.judge_match(:kept) }
   if is_typed('j') { app.judge_match(:rejected) }
+  if is_typed('m') { app.comment_on_match() }
   if is_typed('z') { app.forget_match() }
   if ui.is_pressed(:enter) { app.mode = :listing_terms }
   if ui.is_pressed(:escape) { app.desk.close_findings() }
 }
 
-// Lists a match of any length, as a column to add up.
+// Lists a match of any length, as a column to add up, and then its whole comment.
 pub fn every_term(khipu: Khipu, findings: Findings) {
   (found, labels) = (findings.current(), khipu.labels())
   terms = found.addends() + [found.total()]
   width = "{found.total().value}".size
-  ui.panel(
-    heading(khipu, findings),
-    height: :fill,
-    () => ui.scroll_list("terms", terms.size, at => {
-      term = terms[at]
-      sign = if at == 0 { " " } else if at == terms.size - 1 { "=" } else { "+" }
-      ui.label(
-        "{sign} {"{term.value}".pad_start(width)}  {labels[term.cord]}  {caveat_words(khipu, term)}"
-      )
-    }),
-  )
+  comment = comment_on(khipu, found)
+  count = terms.size + if comment is none { 0 } else { 1 }
+  ui.panel(heading(khipu, findings), height: :fill, () => ui.scroll_list("terms", count, at => {
+    if at == terms.size and comment is some(text) { return ui.text(text) }
+    term = terms[at]
+    sign = if at == 0 { " " } else if at == terms.size - 1 { "=" } else { "+" }
+    ui.label(
+      "{sign} {"{term.value}".pad_start(width)}  {labels[term.cord]}  {caveat_words(khipu, term)}"
+    )
+  }))
 }

@@ -27,6 +27,7 @@ const page = """
   While a sum is shown
     k  keep it                   z  forget its verdict
     j  reject it                 o  go to the next sum with no verdict
+    m  comment on its verdict
 
   How a cord is read
     The lowest position has the units, and an empty position is a zero.

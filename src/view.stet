@@ -13,7 +13,8 @@ import ./picture
 import ./wording
 
 // The panel keeps one height, so that the picture doesn't jump when a question is asked.
-const panel_height = ui.Length.fixed(5)
+const panel_rows = 5
+const panel_height = ui.Length.fixed(panel_rows)
 
 const key_style = Style { color: :cyan, bold: true }
 
@@ -49,7 +50,9 @@ pub fn show(edit app: App) {
   }
 }
 
-spec fn is_judging(app: App) -> Bool { app.mode is :browsing and app.desk.findings is not none }
+spec fn is_judging(app: App) -> Bool {
+  app.mode is :typing(:comment) or (app.mode is :browsing and app.desk.findings is not none)
+}
 
 spec fn has_same_record(one: Khipu, other: Khipu) -> Bool {
   one.cords == other.cords
@@ -121,7 +124,7 @@ fn footer(app: App, first: Str, second: Str) {
 
 fn browse(edit app: App) {
   if app.desk.findings is some(findings) {
-    findings_view.summary(app.desk.khipu.value, findings, panel_height)
+    findings_view.summary(app.desk.khipu.value, findings, panel_rows)
     footer(app, findings_view.first_hints, findings_view.second_hints)
     findings_view.step(edit app)
   } else {

@@ -146,6 +146,37 @@ test "a verdict is the same in both searches, and is undone and redone" {
   expect after("50 20 30", ["fk", escape, "u"]).khipu() == sketch("50 20 30")
 }
 
+test "a comment is edited like a note, and outlasts a change of verdict" {
+  var sitting = after("50 20 30 7 37", ["fknkm same\nkz \r", "mmore\r", "mnot this", escape, "j"])
+  expect sitting.khipu().verdicts.map(given => copy given.comment) == ["", " same\nkz more"]
+  for part in ["2 of 2 · rejected", "37 = 30 + 7", "coincidence", "Comment:  same", "│kz more"] {
+    expect sitting.screen.contains(part)
+  }
+
+  sitting.press("zk")
+  expect not sitting.screen.contains("Comment")
+  sitting.press(escape)
+  sitting.press("uuuufn")
+  expect sitting.screen.contains("· kept") and sitting.screen.contains("│kz  ")
+}
+
+test "a sum with no verdict has none to comment on or forget" {
+  sitting = after("50 20 30", ["f", each("m", "z")])
+  expect sitting.screen.contains("This sum has no verdict") and sitting.app.mode is :browsing
+  expect sitting.khipu() == sketch("50 20 30")
+}
+
+test "a long comment leaves room for the sum, and Enter shows all of it" {
+  var sitting = after("50 20 30", ["fkm{each("word ", "word\n").repeat(60)}the end\r"])
+  for part in ["· kept", "50 = 20 + 30", "coincidence", "Comment: word", "…", " value ", "q quit"] {
+    expect sitting.screen.contains(part)
+  }
+
+  sitting.press("\r")
+  sitting.press("\x1b[F")
+  expect sitting.screen.contains("the end")
+}
+
 test "o goes to the next match with no verdict, and around" {
   cords = "50 20 30 7 37 50"
   expect after(cords, ["Fnkpo"]).screen.contains("3 of 3 · unjudged")
@@ -190,7 +221,7 @@ test "the help lists every letter that does something" {
 test "the help and the hints give the keys for judging" {
   hints = after("50 20 30", ["f"]).screen.lines()[22..].join("  ")
   page = after("5", ["?", "\x1b[6~"]).screen
-  for letter in "kjzo".chars {
+  for letter in "kjmzo".chars {
     expect ("  " + hints).contains("  {letter} ") and page.contains("  {letter}  ")
   }
 
@@ -327,7 +358,7 @@ test "no keys edit anything but verdicts until the matches are closed" (choices:
     var khipu = sitting.khipu()
     while not khipu.verdicts.is_empty() { khipu.forget(0) }
     expect khipu == sketch("50 20 30 7 37")
-      and sitting.app.mode is :browsing | :listing_terms | :help
+      and sitting.app.mode is :browsing | :typing(:comment) | :listing_terms | :help
   }
 }
 

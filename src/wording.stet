@@ -1,7 +1,8 @@
-// Describes cords and their readings in words.
+// Describes cords, their readings and verdicts in words.
 import ./khipu { Cluster, Cord, Knot, Observation }
 import ./picture
 import ./reading
+import ./verdict { Verdict }
 
 // Says what the cord is counted as, and why.
 pub fn value(cord: Cord) -> Text {
@@ -59,4 +60,8 @@ fn knots(knot: Knot, count: Size) -> Text {
     :long(turns) => "{count.with_noun("long knot", "long knots")} of {turns} turns"
     :figure_eight => count.with_noun("figure-eight knot", "figure-eight knots")
   }
+}
+
+pub fn comment(verdict: Verdict) -> Text? {
+  if verdict.comment.is_empty() { none } else { "Comment: {verdict.comment}" }
 }
