@@ -60,6 +60,20 @@ pub spec fn is_wanted(found: Match, khipu: Khipu, reach: Reach) -> Bool {
   is_sound(found, khipu) and sums.is_wanted(found.row.values, reach, found.sum)
 }
 
+// These are the match's own cord, and every other cord of its run in order.
+pub spec fn is_on(found: Match, cords: SumCords) -> Bool {
+  (row, sum) = (found.row.value, found.sum)
+  sum.cord < row.cords.size
+    and sum.first <= sum.last < row.cords.size
+    and cords.total == row.cords[sum.cord]
+    and cords.run.size
+      == sum.last + 1 - sum.first - (if sum.first <= sum.cord <= sum.last { 1 } else { 0 })
+    and every index, place in cords.run {
+      at = sum.first + index + if sum.first <= sum.cord <= sum.first + index { 1 } else { 0 }
+      place == row.cords.get(at)
+    }
+}
+
 // None of the cords that hang beside the match's own, from one end of its run to the other, is
 // broken or unreadable.
 pub spec fn passes_no_damage(found: Match, khipu: Khipu) -> Bool {
@@ -115,8 +129,28 @@ pub fn find(khipu: Khipu, reach: Reach) -> List<Match> {
     matches.append(sums.find(row.values, reach).map(sum => Match { row, sum }))
   }
 
-  matches.sort_by(found => (found.cord(), found.sum.first))
+  matches.sort_by(found => found.order())
   matches
+}
+
+// Reads the rows once, for any number of calls to `find_on`.
+pub fn read_rows(khipu: Khipu) -> List<Frozen<Row>> {
+  rows(khipu).map(cords => Frozen.of(read_row(khipu, cords)))
+}
+
+// Returns the match that a search anywhere would find on exactly these cords, without searching.
+pub fn find_on(all_rows: [Frozen<Row>], cords: SumCords) -> Match? {
+  total = try cords.total
+  (first, last) = (try (try cords.run.first()), try (try cords.run.last()))
+  row = try all_rows.first_where(row => row.cords.has(total))
+  sum = Sum {
+    cord: try row.cords.find(total),
+    first: try row.cords.find(first),
+    last: try row.cords.find(last),
+  }
+
+  found = Match { row, sum }
+  if sums.would_find(row.values, sum) and found.cords() == cords { found } else { none }
 }
 
 // A row at this depth that the cords from `end` on can still join.
@@ -174,6 +208,9 @@ fn read_row(khipu: Khipu, cords: [Size]) -> Row {
 
 // The cord that equals the sum.
 pub fn Match.cord(self) -> Size { @row.cords[@sum.cord] }
+
+// Matches are listed by their own cords, and then by where their runs begin.
+pub fn Match.order(self) -> (Size, Size) { (@cord(), @sum.first) }
 
 // The leftmost and rightmost of the cords that take part.
 pub fn Match.span(self) -> (Size, Size) {

@@ -47,6 +47,24 @@ pub spec fn is_wanted(values: [Nat?], reach: Reach, sum: Sum) -> Bool {
     and (reach is :anywhere or touches(values, sum))
 }
 
+// Whether a search anywhere in the row would find this one sum.
+pub fn would_find(values: [Nat?], sum: Sum) -> Bool {
+  claim result == is_wanted(values, :anywhere, sum)
+
+  if not (sum.first < sum.last < values.size and sum.cord < values.size) { return false }
+  for end in [sum.first, sum.last] {
+    if end == sum.cord or (values[end] is some(number) and number.is_zero()) { return false }
+  }
+
+  var total = Nat.zero()
+  for at in sum.first..sum.last + 1 {
+    number = values[at] else return false
+    if at != sum.cord { total = total.add(number) }
+  }
+
+  values[sum.cord] == total
+}
+
 // Returns the sums in no particular order. It takes time in proportion to the number of runs.
 pub fn find(values: [Nat?], reach: Reach) -> List<Sum> {
   claim every sum in result { is_wanted(values, reach, sum) }
