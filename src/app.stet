@@ -12,6 +12,7 @@ pub type Mode =
   | choosing_color(Field)
   | typing(Field)
   | listing_terms
+  | listing_verdicts(chosen: Size)
   | help
 
 pub type SaveStatus = no_file | saving | saved | failed(Text)
@@ -51,6 +52,7 @@ pub fn App.redo(edit self) {
 }
 
 pub fn App.find_sums(edit self, reach: Reach) {
+  @mode = :browsing
   @desk.find_sums(reach)
   if @desk.findings is not none { return }
 

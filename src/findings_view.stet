@@ -5,12 +5,11 @@ import ./app { App }
 import ./desk { Findings }
 import ./keys { is_typed }
 import ./khipu { Khipu }
-import ./reading
 import ./search { Match, Term }
 import ./verdict { Verdict }
 import ./wording
 
-pub const first_hints = "k keep  j reject  m comment  z forget  o next to judge"
+pub const first_hints = "k keep  j reject  m comment  z forget  o next to judge  K verdicts"
 
 pub const second_hints =
   "n next  p previous  Enter every term  ←→ look  f/F search  Esc back  q quit"
@@ -73,20 +72,11 @@ fn equation(found: Match, columns: Size, name: fn(Term) -> Text) -> Text {
   text + "({(names.size - shown).with_noun("more term", "more terms")})"
 }
 
-fn caveat_words(khipu: Khipu, term: Term) -> Text {
-  reading.caveats(khipu.cords[term.cord].value).map(caveat => caveat.text).join(", ")
-}
-
 fn caution(khipu: Khipu, found: Match, labels: [Text]) -> Text {
-  var terms = found.addends()
-  terms.insert(0, found.total())
-  weak = terms.filter_map(term => {
-    words = caveat_words(khipu, term)
-    if words.is_empty() { none } else { "{labels[term.cord]} ({words})" }
-  })
-
-  if weak.is_empty() { return "The sum is exact, but it may be a coincidence." }
-  "It may be a coincidence, and rests on {weak.join(", ")}."
+  match wording.weak_cords(khipu, found, labels) {
+    none => "The sum is exact, but it may be a coincidence."
+    some(cords) => "It may be a coincidence, and rests on {cords}."
+  }
 }
 
 pub fn step(edit app: App) {
@@ -111,9 +101,8 @@ pub fn every_term(khipu: Khipu, findings: Findings) {
   ui.panel(heading(khipu, findings), height: :fill, () => ui.scroll_list("terms", count, at => {
     if at == terms.size and comment is some(text) { return ui.text(text) }
     term = terms[at]
+    caveats = wording.caveat_words(khipu.cords[term.cord].value)
     sign = if at == 0 { " " } else if at == terms.size - 1 { "=" } else { "+" }
-    ui.label(
-      "{sign} {"{term.value}".pad_start(width)}  {labels[term.cord]}  {caveat_words(khipu, term)}"
-    )
+    ui.label("{sign} {"{term.value}".pad_start(width)}  {labels[term.cord]}  {caveats}")
   }))
 }

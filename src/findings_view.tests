@@ -93,14 +93,6 @@ test "the drawn khipus have enough sums of each kind to be a test" {
 
 fn number(cord: ModelCord) -> Int { cord.value else panic("it's known") }
 
-// The lines inside the panel, without its border.
-fn panel(sitting: Sitting) -> List<Text> {
-  sitting.screen.lines().filter_map(line => {
-    inside = (try line.strip_prefix("│")).trim_suffix("│").trim()
-    if inside.is_empty() { none } else { copy inside }
-  })
-}
-
 // A column has room for six characters, so a longer label is shown by its last part.
 fn column_label(cord: ModelCord) -> Text {
   if cord.label.size <= 6 { cord.label } else { "…s{cord.label.cut_last('s').1 else ""}" }
@@ -142,7 +134,7 @@ fn expect_model_sums(seed: u64, reach: Reach) {
   for index, sum in sums {
     heading = "Possible sum {index + 1} of {sums.size} "
     expect sitting.screen.contains(heading)
-    [labels, values, caution] = panel(sitting) else panic("the panel has three lines")
+    [labels, values, caution] = sitting.panel() else panic("the panel has three lines")
     expect labels == "{sum.total.label} = {sum.addends.map(cord => copy cord.label).join(" + ")}"
     expect values == "{number(sum.total)} = {sum.addends.map(cord => "{number(cord)}").join(" + ")}"
     expect caution.contains("may be a coincidence")
@@ -155,7 +147,7 @@ fn expect_model_sums(seed: u64, reach: Reach) {
 
     sitting.press("\r")
     expect sitting.screen.contains(heading)
-    expect_column(panel(sitting), sum)
+    expect_column(sitting.panel(), sum)
     sitting.press("\x1b")
     sitting.press("n")
   }
@@ -182,7 +174,7 @@ test "a cord's value is shown as unknown, and never as zero, just when it is" (s
     captions = sitting.screen.lines().first_where(line => line.starts_with(" value")) else ""
     caption = captions.words().list()[at + 1].trim_chars(ascii_set("?!*"))
     expect caption == if cord.value is some(value) { "{value}" } else { "unk." }
-    expect panel(sitting)[0].contains("unknown") == (cord.value is none)
+    expect sitting.panel()[0].contains("unknown") == (cord.value is none)
     sitting.press("\x1b[C")
   }
 }
@@ -191,7 +183,7 @@ test "at any width, a sum that's cut short never looks complete" {
   columns = each(8..40)
   var sitting = Sitting.new(sketch("1000 100 200 300 400"), columns)
   sitting.press("f")
-  expect panel(sitting)[1] == match columns - 2 {
+  expect sitting.panel()[1] == match columns - 2 {
     0..=20 => "1000 = (4 more terms)".first_bytes(columns - 3) + "…"
     21..=26 => "1000 = (4 more terms)"
     27 => "1000 = 100 + (3 more terms)"
@@ -201,7 +193,7 @@ test "at any width, a sum that's cut short never looks complete" {
 
 test "numbers that no machine integer holds are shown digit for digit" {
   cords = "100000000000000000001 99999999999999999998 3"
-  expect panel(after(cords, ["f"]))[1] == "100000000000000000001 = 99999999999999999998 + 3"
-  expect panel(after(cords, ["f\r"]))
+  expect after(cords, ["f"]).panel()[1] == "100000000000000000001 = 99999999999999999998 + 3"
+  expect after(cords, ["f\r"]).panel()
     == ["99999999999999999998  P2", "+                     3  P3", "= 100000000000000000001  P1"]
 }

@@ -20,7 +20,7 @@ const page = """
     D  doubt the whole cord      r  the cord is unreadable ▒
   Interpreting
     v  overrule the value        f  find sums beside their cords
-                                 F  find sums anywhere in the same row
+    K  list the judged sums      F  find sums anywhere in the same row
   The whole khipu
     T  title     C  color of the main cord     N  note
     u  undo      U  redo                       q  quit
@@ -45,8 +45,13 @@ const page = """
     Σ  the cord in another sum
     A run needs two cords above zero, and can't include an unknown cord.
     Every sum is exact, but any of them may be a coincidence.
+  Verdicts
+    A verdict stays with its sum's very cords, however they're renumbered.
+    It stands while F would find that sum, and has lapsed while F wouldn't.
+    In the list, ↑ ↓ choose a sum, z forgets it, and PgUp and PgDn scroll.
   Saving
-    Each change is saved within a moment. Proposals and sums are never saved.
+    Each change is saved within a moment, verdicts and their comments too.
+    Proposals and the results of a search are never saved.
   """
 
 pub fn show() {

@@ -5,6 +5,12 @@ import ./khipu { Khipu, Observation }
 import ./sketch { sketch }
 import ./view
 
+pub const up = "\x1b[A"
+pub const down = "\x1b[B"
+pub const right = "\x1b[C"
+pub const left = "\x1b[D"
+pub const escape = "\x1b"
+
 pub data Sitting { app: App, session: ui.Session = ui.Session.new((80, 24)), screen: Text = "" }
 
 pub fn Sitting.new(take khipu: Khipu, columns: Size = 80, rows: Size = 24) -> Sitting {
@@ -29,6 +35,17 @@ pub fn after(cords: Str, groups: [Str]) -> Sitting {
   var sitting = Sitting.new(sketch(cords))
   for group in groups { sitting.press(group) }
   sitting
+}
+
+// P1 = P2 + P3 is kept, with a comment, and P5 = P2 + P3 is rejected.
+pub fn judged_twice() -> Sitting { after("50 20 30 7 50", ["Fkmsame color\rnj", escape]) }
+
+// The lines inside the panel, without its border, its scroll bar or the line down a chosen sum.
+pub fn Sitting.panel(self) -> List<Text> {
+  @screen.lines().filter_map(line => {
+    inside = (try line.strip_prefix("│")).trim_prefix("┆").trim_suffix("│").trim_suffix("┃").trim()
+    if inside.is_empty() { none } else { copy inside }
+  })
 }
 
 pub fn Sitting.khipu(self) -> Khipu { @app.desk.khipu.value }

@@ -10,6 +10,7 @@ import ./keys { is_typed }
 import ./khipu { Khipu }
 import ./palette { Dye }
 import ./picture
+import ./verdicts_view
 import ./wording
 
 // The panel keeps one height, so that the picture doesn't jump when a question is asked.
@@ -36,7 +37,7 @@ pub fn show(edit app: App) {
   })
 
   title_bar(app)
-  if app.mode is not :listing_terms | :help {
+  if app.mode is not :listing_terms | :listing_verdicts(_) | :help {
     ui.canvas((edit frame) => picture.draw(edit frame, app.desk))
   }
 
@@ -46,12 +47,14 @@ pub fn show(edit app: App) {
     :choosing_color(field) => choose_color(edit app, field)
     :typing(field) => type_in(edit app, field)
     :listing_terms => list_terms(edit app)
+    :listing_verdicts(chosen) => list_verdicts(edit app, chosen)
     :help => read_help(edit app)
   }
 }
 
 spec fn is_judging(app: App) -> Bool {
-  app.mode is :typing(:comment) or (app.mode is :browsing and app.desk.findings is not none)
+  app.mode is :typing(:comment) | :listing_verdicts(_)
+    or (app.mode is :browsing and app.desk.findings is not none)
 }
 
 spec fn has_same_record(one: Khipu, other: Khipu) -> Bool {
@@ -132,13 +135,14 @@ fn browse(edit app: App) {
     footer(
       app,
       "p pendant  b subsidiary  s single  l long  e figure-eight  c color  n note",
-      "d doubt  x broken  v value  f find sums  u undo  ? all keys  q quit",
+      "d doubt  x broken  v value  f sums  K verdicts  u undo  ? keys  q quit",
     )
     keys.transcribe(edit app)
   }
 
   keys.move_cursor(edit app)
   keys.search(edit app)
+  if is_typed('K') { app.mode = :listing_verdicts(0) }
   if is_typed('?') { app.mode = :help }
   if is_typed('q') { ui.quit() }
 }
@@ -146,6 +150,14 @@ fn browse(edit app: App) {
 fn list_terms(edit app: App) {
   findings_view.every_term(app.desk.khipu.value, app.desk.findings else panic("a match is open"))
   page_footer(edit app)
+}
+
+fn list_verdicts(edit app: App, chosen: Size) {
+  verdicts_view.show(edit app, chosen)
+  footer(app, verdicts_view.first_hints, verdicts_view.second_hints)
+  keys.search(edit app)
+  if ui.is_pressed(:escape) { app.mode = :browsing }
+  if is_typed('q') { ui.quit() }
 }
 
 fn read_help(edit app: App) {

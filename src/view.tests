@@ -1,14 +1,9 @@
 import ./desk { Edit }
 import ./khipu { Cluster, Khipu, Observation }
 import ./sample
-import ./sitting { Sitting, after }
+import ./sitting { Sitting, after, down, escape, left, right, up }
 import ./sketch { sketch }
 
-const up = "\x1b[A"
-const down = "\x1b[B"
-const right = "\x1b[C"
-const left = "\x1b[D"
-const escape = "\x1b"
 const clear_line = "\x15"
 const backspace = "\x7f"
 
@@ -220,8 +215,8 @@ test "the help lists every letter that does something" {
 
 test "the help and the hints give the keys for judging" {
   hints = after("50 20 30", ["f"]).screen.lines()[22..].join("  ")
-  page = after("5", ["?", "\x1b[6~"]).screen
-  for letter in "kjmzo".chars {
+  page = after("5", ["?"]).screen + after("5", ["?", "\x1b[6~"]).screen
+  for letter in "kjmzoK".chars {
     expect ("  " + hints).contains("  {letter} ") and page.contains("  {letter}  ")
   }
 
@@ -243,7 +238,26 @@ fn Sitting.is_labeled(self) -> Bool { @screen.lines()[0].contains("INVENTED SAMP
 test "the sample is labeled on every screen, however its save is going" {
   var sitting = Sitting.new(sample.invented())
   sitting.app.save_status = each(SaveStatus.no_file, :saving, :saved, :failed("the disk is full"))
-  sitting.press(each("", "f", "Fn", "f\r", "?", "l", "lt", "c", "n", "v", "T", "u", "X".repeat(12)))
+  sitting.press(
+    each(
+      "",
+      "f",
+      "Fn",
+      "f\r",
+      "K",
+      "fkK",
+      "fkm",
+      "?",
+      "l",
+      "lt",
+      "c",
+      "n",
+      "v",
+      "T",
+      "u",
+      "X".repeat(12),
+    )
+  )
   expect sitting.is_labeled()
 }
 
@@ -358,7 +372,11 @@ test "no keys edit anything but verdicts until the matches are closed" (choices:
     var khipu = sitting.khipu()
     while not khipu.verdicts.is_empty() { khipu.forget(0) }
     expect khipu == sketch("50 20 30 7 37")
-      and sitting.app.mode is :browsing | :typing(:comment) | :listing_terms | :help
+      and sitting.app.mode is :browsing
+        | :typing(:comment)
+        | :listing_terms
+        | :listing_verdicts(_)
+        | :help
   }
 }
 

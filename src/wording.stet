@@ -1,8 +1,9 @@
-// Describes cords, their readings and verdicts in words.
-import ./khipu { Cluster, Cord, Knot, Observation }
+// Describes cords, their readings and their sums in words.
+import ./khipu { Cluster, Cord, Khipu, Knot, Observation }
 import ./picture
 import ./reading
-import ./verdict { Verdict }
+import ./search { Match }
+import ./verdict { SumCords, Verdict }
 
 // Says what the cord is counted as, and why.
 pub fn value(cord: Cord) -> Text {
@@ -60,6 +61,32 @@ fn knots(knot: Knot, count: Size) -> Text {
     :long(turns) => "{count.with_noun("long knot", "long knots")} of {turns} turns"
     :figure_eight => count.with_noun("figure-eight knot", "figure-eight knots")
   }
+}
+
+pub fn labeled_sum(cords: SumCords, labels: [Text]) -> Text {
+  "{label(cords.total, labels)} = {cords.run.map(place => label(place, labels)).join(" + ")}"
+}
+
+fn label(place: Size?, labels: [Text]) -> Text {
+  if place is some(at) { labels[at] } else { "removed" }
+}
+
+pub fn arithmetic(found: Match) -> Text {
+  "{found.total().value} = {found.addends().map(term => "{term.value}").join(" + ")}"
+}
+
+pub fn caveat_words(cord: Cord) -> Text {
+  reading.caveats(cord).map(caveat => caveat.text).join(", ")
+}
+
+// Names the match's cords whose values are less to be trusted, if it has any.
+pub fn weak_cords(khipu: Khipu, found: Match, labels: [Text]) -> Text? {
+  weak = ([found.total()] + found.addends()).filter_map(term => {
+    words = caveat_words(khipu.cords[term.cord].value)
+    if words.is_empty() { none } else { "{labels[term.cord]} ({words})" }
+  })
+
+  if weak.is_empty() { none } else { weak.join(", ") }
 }
 
 pub fn comment(verdict: Verdict) -> Text? {
