@@ -148,7 +148,9 @@ test "the chosen sum is always in view" (keys: List<ListKey>) {
 
 test "a sum and a comment that are taller than the screen can be read whole" {
   words = List.filled_by(500, at => "word{at}")
-  var sitting = after("300" + " 1".repeat(300), ["fkm{words.join(" ")}\r", "K"])
+  var sitting = after("300" + " 1".repeat(300), ["fk"])
+  sitting.app.apply(:judgment(:comment(0, words.join(" "))))
+  sitting.press("K")
   var seen = Set<Text>()
   for _ in 0..10 {
     for line in sitting.panel() {

@@ -67,12 +67,11 @@ spec fn has_same_record(one: Khipu, other: Khipu) -> Bool {
 
 fn title_bar(app: App) {
   khipu = app.desk.khipu
-  title: Str = if khipu.title.is_empty() { "Untitled khipu" } else { khipu.title }
   ui.row(gap: 1, () => {
     if khipu.is_invented { invented_label() }
 
     heading: List<Run> = [
-      Run { text: title, style: Style { bold: true } },
+      Run { text: wording.title(khipu.value), style: Style { bold: true } },
       Run { text: "  {on_one_line(khipu.note)}", style: Style { dim: true } },
     ]
     ui.styled_text(heading, wraps: false, width: :fill)
@@ -173,7 +172,7 @@ fn page_footer(edit app: App) {
 fn details(desk: Desk) {
   cord = desk.khipu.cords.get(desk.cursor.cord) else return welcome()
   (observed, position) = (cord.observed, desk.cursor.position)
-  color = if observed.color.is_empty() { "color not recorded" } else { observed.color }
+  color = wording.color(observed)
   ui.panel("{desk.khipu.labels()[desk.cursor.cord]} · {color}", height: panel_height, () => {
     ui.label(wording.value(cord.value))
     ui.label("At {picture.place_value(position)}: {wording.cluster(observed.cluster_at(position))}")

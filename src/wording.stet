@@ -1,9 +1,17 @@
 // Describes cords, their readings and their sums in words.
 import ./khipu { Cluster, Cord, Khipu, Knot, Observation }
 import ./picture
-import ./reading
+import ./reading { Caveat }
 import ./search { Match }
 import ./verdict { SumCords, Verdict }
+
+pub fn title(khipu: Khipu) -> Str {
+  if khipu.title.is_empty() { "Untitled khipu" } else { khipu.title }
+}
+
+pub fn color(observed: Observation) -> Str {
+  if observed.color.is_empty() { "color not recorded" } else { observed.color }
+}
 
 // Says what the cord is counted as, and why.
 pub fn value(cord: Cord) -> Text {
@@ -75,14 +83,19 @@ pub fn arithmetic(found: Match) -> Text {
   "{found.total().value} = {found.addends().map(term => "{term.value}").join(" + ")}"
 }
 
-pub fn caveat_words(cord: Cord) -> Text {
-  reading.caveats(cord).map(caveat => caveat.text).join(", ")
+pub fn caveat_words(cord: Cord, among: [Caveat] = Caveat.all) -> Text {
+  reading.caveats(cord).filter(caveat => among.has(caveat)).map(caveat => caveat.text).join(", ")
 }
 
 // Names the match's cords whose values are less to be trusted, if it has any.
-pub fn weak_cords(khipu: Khipu, found: Match, labels: [Text]) -> Text? {
+pub fn weak_cords(
+  khipu: Khipu,
+  found: Match,
+  labels: [Text],
+  among: [Caveat] = Caveat.all,
+) -> Text? {
   weak = ([found.total()] + found.addends()).filter_map(term => {
-    words = caveat_words(khipu.cords[term.cord].value)
+    words = caveat_words(khipu.cords[term.cord].value, among)
     if words.is_empty() { none } else { "{labels[term.cord]} ({words})" }
   })
 

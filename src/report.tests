@@ -1,0 +1,104 @@
+import ./khipu { Cluster, Observation }
+import ./sample
+import ./sitting { Sitting, after, judged_twice, right }
+import ./sketch { sketch }
+import ./verdict { SumCords }
+
+test "the sample's report" {
+  var sitting = Sitting.new(sample.invented())
+  sitting.press("Fkojok")
+  expect text(sitting.khipu()) == """
+    A made-up herd count
+    INVENTED SAMPLE: this is not a real khipu.
+
+    17 cords, from left to right
+    Cord    Color         Value    Marks
+    P1      white         342
+    P2      light brown   120
+    P3      medium brown  205
+    P3s1    red           30
+    P3s2    white/red     21
+    P3s2s1  yellow        4
+    P3s3    red           9
+    P4      light brown   17
+    P5      white         64
+    P6      dark brown    40
+    P7      dark brown    unknown  broken
+    P8      dark brown    24
+    P9      blue          450
+    P10     white         1003
+    P11     blue          553      doubted
+    P12     gray          unknown  unreadable
+    P13     green         222      overruled
+
+    Kept sums, which are only possibilities, since coincidences happen
+    P1 = P2 + P3 + P4
+      342 = 120 + 205 + 17
+    P10 = P9 + P11
+      1003 = 450 + 553
+      It rests on P11 (doubted).
+
+    Searching anywhere in each row, 4 sums found: 2 kept, 1 rejected and 1 unjudged.
+    Verdicts on sums that no longer stand: 0 lapsed.
+
+    """
+}
+
+test "a lapsed sum is only counted" {
+  var sitting = judged_twice()
+  sitting.press("\x1b[H{right}x")
+  expect text(sitting.khipu()) == """
+    Untitled khipu
+
+    5 cords, from left to right
+    Cord  Color               Value    Marks
+    P1    color not recorded  50
+    P2    color not recorded  unknown  broken
+    P3    color not recorded  30
+    P4    color not recorded  7
+    P5    color not recorded  50
+
+    No kept sum stands.
+
+    Searching anywhere in each row, 0 sums found: 0 kept, 0 rejected and 0 unjudged.
+    Verdicts on sums that no longer stand: 2 lapsed.
+
+    """
+}
+
+test "a cord has one line with all of its marks, and a damaged one no value" {
+  khipu = after("5", ["v7\rDxr"]).khipu()
+  expect text(khipu).contains("unknown  broken, unreadable, doubted, overruled\n")
+
+  var odd = sketch("5")
+  odd.observe(0, Observation {
+    color: "red\nP2",
+    clusters: [Cluster { knots: [:single, :single] }],
+  })
+
+  expect text(odd).lines().filter(line => line.starts_with("P")) == ["P1    red\u{fffd}P2  2"]
+}
+
+test "nothing is cut short" {
+  (zeros, words) = ("0".repeat(6000), "word ".repeat(200))
+  var khipu = sketch("1 ".repeat(301))
+  khipu.title = words
+  khipu.overrule(0, :number("1{zeros}299"))
+  khipu.overrule(1, :number("1{zeros}000"))
+  khipu.judge(SumCords { total: 0, run: List.filled_by(300, at => Size.of(at + 1)) }, :kept)
+  khipu.comment(0, "{words}\nP1 = P9")
+  lines = text(khipu).lines()
+  expect lines[0] == words and lines[4].contains(" 1{zeros}299 ")
+  expect lines.last_items(8)[..5] == [
+    "P1 = {khipu.labels()[1..].join(" + ")}",
+    "  1{zeros}299 = 1{zeros}000{" + 1".repeat(299)}",
+    "  It rests on P1 (overruled), P2 (overruled).",
+    "  Comment: {words}",
+    "    P1 = P9",
+  ]
+}
+
+test "any khipu has a report, which is labeled just if it's invented" (khipu: Khipu) {
+  expect text(khipu).strip_prefix("{wording.title(khipu)}\n")?.starts_with("INVENTED SAMPLE")
+    == khipu.is_invented
+}
