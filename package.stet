@@ -3,6 +3,6 @@ stet 55 sha384:26ddffcae810c9e652173bd82c143449b901fbec22662ef3d37be99e9c436ea6b
 // All that this program may access. If its code needs more, stet check says what to add.
 // Don't list the working folder itself, or a link in it could no longer lead anywhere else.
 limits src/main.stet
-  may edit $1, khipu.json, invented-sample.json, rescued-khipu-*.json
+  may edit $1, khipu.json, invented-sample.json, rescued-khipu-*.json, khipu-report-*.txt
   may run nothing
   only src/storage may use files

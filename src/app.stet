@@ -17,13 +17,15 @@ pub type Mode =
 
 pub type SaveStatus = no_file | saving | saved | failed(Text)
 
-// `draft` is the text that's being typed, and `notice` is shown until the next key.
+// `draft` is the text that's being typed, and `notice` is shown until the next key. The view
+// can't reach files, so it sets `wants_report`, and main writes the report.
 pub data App {
   desk: Desk,
   mode: Mode = :browsing,
   draft: Text = "",
   notice: Text = "",
   save_status: SaveStatus = :no_file,
+  wants_report: Bool = false,
 }
 
 pub fn App.new(take khipu: Khipu) -> App { App { desk: Desk.new(khipu) } }

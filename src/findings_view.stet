@@ -9,7 +9,8 @@ import ./search { Match, Term }
 import ./verdict { Verdict }
 import ./wording
 
-pub const first_hints = "k keep  j reject  m comment  z forget  o next to judge  K verdicts"
+pub const first_hints =
+  "k keep  j reject  m comment  z forget  o next to judge  K verdicts  w report"
 
 pub const second_hints =
   "n next  p previous  Enter every term  ←→ look  f/F search  Esc back  q quit"

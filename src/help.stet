@@ -23,7 +23,7 @@ const page = """
     K  list the judged sums      F  find sums anywhere in the same row
   The whole khipu
     T  title     C  color of the main cord     N  note
-    u  undo      U  redo                       q  quit
+    u  undo      U  redo     w  write a report     q  quit
   While a sum is shown
     k  keep it                   z  forget its verdict
     j  reject it                 o  go to the next sum with no verdict
@@ -49,6 +49,7 @@ const page = """
     A verdict stays with its sum's very cords, however they're renumbered.
     It stands while F would find that sum, and has lapsed while F wouldn't.
     In the list, ↑ ↓ choose a sum, z forgets it, and PgUp and PgDn scroll.
+    A report has every cord and the kept sums, in khipu-report-N.txt.
   Saving
     Each change is saved within a moment, verdicts and their comments too.
     Proposals and the results of a search are never saved.

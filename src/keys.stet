@@ -24,6 +24,10 @@ pub fn search(edit app: App) {
   if is_typed('F') { app.find_sums(:anywhere) }
 }
 
+pub fn report(edit app: App) {
+  if is_typed('w') { app.wants_report = true }
+}
+
 pub fn transcribe(edit app: App) {
   if is_typed('p') { app.apply(:add_pendant) }
   if is_typed('b') { app.apply(:add_cord(:below)) }

@@ -9,6 +9,7 @@ import extra/term_ui as ui
 import ./app { App }
 import ./file_format
 import ./khipu { Khipu }
+import ./report
 import ./sample
 import ./storage { Storage }
 import ./view
@@ -53,6 +54,19 @@ fn autosave(edit state: State) {
   }
 }
 
+fn write_report(edit app: App) {
+  // Reporting changes nothing on the desk, and replaces no file.
+  claim identical(app.desk, old app.desk)
+  claim never uses files except [io.save_new]
+
+  name = storage.save_report(report.text(app.desk.khipu.value)) catch e {
+    app.notice = "Can't write the report: {e}"
+    return
+  }
+
+  app.notice = "The report is in {name}"
+}
+
 // Takes over the terminal, runs the view until it ends, and then puts the terminal back.
 fn run_on_screen(edit state: State) -> u8 {
   (ending, received) = terminal.full_screen(time_to_stop, screen => with ScreenIo = screen.io() {
@@ -62,6 +76,7 @@ fn run_on_screen(edit state: State) -> u8 {
       (edit draft, edit provider) => with ui.View = edit provider {
         autosave(edit draft)
         view.show(edit draft.app)
+        if replace(edit draft.app.wants_report, false) { write_report(edit draft.app) }
       },
     )
   }) catch e {

@@ -3,6 +3,7 @@ import extra/tui
 import server/scenarios {
   HostProcess, becomes_true, read_file, remove_file, run_command, start_command, write_file,
 }
+import ./sitting { escape, judged_twice, right }
 import ./sketch { sketch }
 
 fn screen(desk: HostProcess) -> Text {
@@ -237,5 +238,139 @@ test "a desk that only looks doesn't mind what happens to its file" with scenari
 
     expect not screen(desk).contains("NOT SAVED") and quit(desk) == 0
     expect read_file("k.json") == left and read_file("rescued-khipu-1.json") is none
+  })
+}
+
+// Gives Esc time to be read by itself.
+fn go_back(desk: HostProcess) {
+  desk.type_text(escape)
+  scenarios.wait(100ms)
+}
+
+fn start_judged_twice() -> HostProcess {
+  write_file("k.json", file_format.encode(sketch("50 20 30 7 50")))
+  desk = start("k.json")
+  press(desk, "Fkmsame color\rnj", "rejected")
+  go_back(desk)
+  desk
+}
+
+fn reopen(desk: HostProcess) -> HostProcess {
+  expect quit(desk) == 0
+  start("k.json")
+}
+
+test "verdicts and comments reopen, and the cords are as they were" with scenarios {
+  scenarios.run(main, autostart: false, () => {
+    desk = reopen(start_judged_twice())
+    press(desk, "f", "Possible sum 1 of 1 · kept")
+    expect screen(desk).contains("P1 = P2 + P3") and screen(desk).contains("same color")
+    press(desk, "o", "all judged")
+    press(desk, "j", "· rejected")
+    expect screen(desk).contains("same color")
+    go_back(desk)
+    press(desk, "uf", "· kept")
+
+    expect quit(desk) == 0 and read_file("k.json") == file_format.encode(judged_twice().khipu())
+    expect judged_twice().khipu().cords == sketch("50 20 30 7 50").cords
+  })
+}
+
+test "lapsed verdicts are reported, and stand again after reopening" with scenarios {
+  scenarios.run(main, autostart: false, () => {
+    first = start_judged_twice()
+    press(first, "\x1b[H{right}xK", "lapsed: a cord is unknown")
+    press(first, "w", "khipu-report-1.txt")
+    expect read_file("khipu-report-1.txt")?.contains("2 lapsed") == true
+
+    second = reopen(first)
+    press(second, "{right}xK", "rejected · stands")
+    expect screen(second).contains("kept · stands") and screen(second).contains("same color")
+  })
+}
+
+test "a removed cord is still removed after reopening" with scenarios {
+  scenarios.run(main, autostart: false, () => {
+    first = start_judged_twice()
+    press(first, "\x1b[HXA\x1b[AsssssK", "kept · lapsed: a cord was removed")
+    listed = screen(first)
+    second = reopen(first)
+    press(second, "K", "kept · lapsed: a cord was removed")
+    expect screen(second).lines()[1..] == listed.lines()[1..]
+    press(second, "F", "1 of 2 · unjudged")
+  })
+}
+
+test "verdicts are rescued like any other change" with scenarios {
+  scenarios.run(main, autostart: false, () => {
+    desk = start_judged_twice()
+    write_file("k.json", "someone else's")
+    expect quit(desk) == 1
+    expect read_file("rescued-khipu-1.json") == file_format.encode(judged_twice().khipu())
+  })
+}
+
+test "a report takes the lowest free name, on each of the three screens" with scenarios {
+  scenarios.run(main, autostart: false, () => {
+    for number in [1, 3] { write_file("khipu-report-{number}.txt", "mine") }
+    desk = start("--sample")
+    press(desk, "Fkojokw", "khipu-report-2.txt")
+    expect screen(desk).contains("Possible sum 3 of 4")
+    press(desk, "Kw", "khipu-report-4.txt")
+    for _ in 0..2 { go_back(desk) }
+    press(desk, "w", "khipu-report-5.txt")
+    expect screen(desk).contains("Proposed value") and quit(desk) == 0
+
+    saved = file_format.decode(read_file("invented-sample.json") else panic("it was saved"))
+    for number in [2, 4, 5] {
+      expect read_file("khipu-report-{number}.txt") == report.text(saved)
+    }
+
+    for number in [1, 3] { expect read_file("khipu-report-{number}.txt") == "mine" }
+    expect saved.verdicts.size == 3 and read_file("khipu-report-6.txt") is none
+  })
+}
+
+test "an older file has no verdicts, and reporting leaves it as it was" with scenarios {
+  scenarios.run(main, autostart: false, () => {
+    older = file_format.encode(sketch("50 20 30")).replace(",\n    \"verdicts\": []", "")
+    expect not older.contains("verdicts")
+    write_file("k.json", older)
+    desk = start("k.json")
+    press(desk, "K", "Nothing is judged")
+    press(desk, "fm", "This sum has no verdict")
+    press(desk, "w", "khipu-report-1.txt")
+    written = read_file("khipu-report-1.txt") else panic("it was written")
+    for part in ["3 cords", "No kept sum", "1 sum found: 0 kept, 0 rejected and 1 unjudged"] {
+      expect written.contains(part)
+    }
+
+    expect quit(desk) == 0 and read_file("k.json") == older
+  })
+}
+
+test "a report that can't be written says why, and work goes on" with scenarios {
+  scenarios.run(main, autostart: false, () => {
+    desk = start("k.json")
+    scenarios.set_disk_fault(:full)
+    press(desk, "w", "Can't write the report")
+    expect screen(desk).contains("is full") and read_file("khipu-report-1.txt") is none
+
+    scenarios.set_disk_fault(:ok)
+    press(desk, "pl5w", "The report is in khipu-report-1.txt")
+    expect quit(desk) == 0 and holds("k.json", "5")
+  })
+}
+
+test "two desks that report at once get a file each" with scenarios {
+  scenarios.run(main, autostart: false, () => {
+    (first, second) = (start("a.json"), start("b.json"))
+    first.type_text("pl5w")
+    second.type_text("pl7w")
+    for (desk, cords) in [(first, "5"), (second, "7")] {
+      press(desk, "", "The report is in")
+      name = screen(desk).words().first_where(word => word.ends_with(".txt")) else ""
+      expect read_file(name) == report.text(sketch(cords))
+    }
   })
 }

@@ -77,11 +77,24 @@ pub fn rescue(khipu: Khipu) -> Text {
   claim never uses files except [io.save_new]
   claim if succeeds { io.save_new returned _ }
 
-  contents = file_format.encode(khipu)
+  save_numbered(file_format.encode(khipu), number => "rescued-khipu-{number}.json")
+}
+
+// Saves a report under a new name in the working folder, and returns that name.
+pub fn save_report(report: Str) -> Text {
+  // It never replaces a file.
+  claim never uses files except [io.save_new]
+  claim if succeeds { io.save_new returned _ }
+
+  save_numbered(report, number => "khipu-report-{number}.txt")
+}
+
+// Uses the lowest number from 1 whose name is free.
+fn save_numbered(contents: Str, name_for: fn(Int) -> Text) -> Text {
   var number = 0
   loop {
     number += 1
-    name = "rescued-khipu-{number}.json"
+    name = name_for(number)
     io.save_new("./{name}", contents, wait: longest_wait) catch io.Error { reason: :exists, .. } {
       continue
     }

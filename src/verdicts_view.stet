@@ -7,7 +7,7 @@ import ./khipu { Khipu }
 import ./review { Review }
 import ./wording
 
-pub const first_hints = "↑↓ choose  z forget  PgUp/PgDn scroll"
+pub const first_hints = "↑↓ choose  z forget  w report  PgUp/PgDn scroll"
 pub const second_hints = "f/F search  Esc back  q quit"
 
 const list_name = "verdicts"

@@ -107,10 +107,14 @@ fn on_one_line(note: Str) -> Text { note.lines().join(" ↵ ") }
 
 // Takes pairs such as "p pendant", with two spaces between them.
 fn hint_runs(pairs: Str) -> List<Run> {
-  pairs.split_text("  ").flat_map(pair => {
+  var runs = List<Run>()
+  for pair in pairs.split_text("  ") {
     (key, meaning) = pair.cut(' ')
-    [Run { text: key, style: key_style }, Run { text: " {meaning else ""}  " }]
-  })
+    if not runs.is_empty() { runs.push(Run { text: "  " }) }
+    runs.append([Run { text: key, style: key_style }, Run { text: " {meaning else ""}" }])
+  }
+
+  runs
 }
 
 // The last two rows. A notice takes the place of the first.
@@ -134,13 +138,14 @@ fn browse(edit app: App) {
     footer(
       app,
       "p pendant  b subsidiary  s single  l long  e figure-eight  c color  n note",
-      "d doubt  x broken  v value  f sums  K verdicts  u undo  ? keys  q quit",
+      "d doubt  x broken  v value  f sums  K verdicts  w report  u undo  ? keys  q quit",
     )
     keys.transcribe(edit app)
   }
 
   keys.move_cursor(edit app)
   keys.search(edit app)
+  keys.report(edit app)
   if is_typed('K') { app.mode = :listing_verdicts(0) }
   if is_typed('?') { app.mode = :help }
   if is_typed('q') { ui.quit() }
@@ -155,6 +160,7 @@ fn list_verdicts(edit app: App, chosen: Size) {
   verdicts_view.show(edit app, chosen)
   footer(app, verdicts_view.first_hints, verdicts_view.second_hints)
   keys.search(edit app)
+  keys.report(edit app)
   if ui.is_pressed(:escape) { app.mode = :browsing }
   if is_typed('q') { ui.quit() }
 }

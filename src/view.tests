@@ -216,11 +216,12 @@ test "the help lists every letter that does something" {
 test "the help and the hints give the keys for judging" {
   hints = after("50 20 30", ["f"]).screen.lines()[22..].join("  ")
   page = after("5", ["?"]).screen + after("5", ["?", "\x1b[6~"]).screen
-  for letter in "kjmzoK".chars {
+  for letter in "kjmzoKw".chars {
     expect ("  " + hints).contains("  {letter} ") and page.contains("  {letter}  ")
   }
 
   expect not hints.contains("…")
+  expect after("5", []).screen.contains("K verdicts  w report  u undo  ? keys  q quit")
 }
 
 test "no keys break the screen" (choices: List<u8>, columns: u8, rows: u8) {

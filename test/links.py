@@ -15,7 +15,7 @@ import time
 SAMPLE_CORDS = 17
 
 
-def add_pendant(arguments, folder, once_open=lambda: None):
+def add_pendant(arguments, folder, once_open=lambda: None, then=b""):
     keyboard, terminal = pty.openpty()
     fcntl.ioctl(terminal, termios.TIOCSWINSZ, struct.pack("4H", 24, 80, 0, 0))
     command = [os.environ["PROGRAM"], *arguments]
@@ -28,7 +28,7 @@ def add_pendant(arguments, folder, once_open=lambda: None):
                 shown += os.read(keyboard, 65536)
             if b"quit" in shown:
                 once_open()
-                os.write(keyboard, b"pq")
+                os.write(keyboard, b"p" + then + b"q")
                 shown = b""
         return program.returncode
     finally:
@@ -81,3 +81,12 @@ os.symlink("../other.json", "home/rescued-khipu-1.json")
 assert add_pendant([], "home", lambda: write_khipu("home/khipu.json", 5)) == 1
 assert [cords_in(name) for name in ["other.json", "home/khipu.json"]] == [7, 5]
 assert cords_in("home/rescued-khipu-2.json") == 1
+
+# Nor does a report, and it passes over a link that leads nowhere and a folder.
+os.symlink("../other.json", "home/khipu-report-1.txt")
+os.symlink("../missing.txt", "home/khipu-report-2.txt")
+os.mkdir("home/khipu-report-3.txt")
+assert add_pendant([], "home", then=b"w") == 0
+assert cords_in("other.json") == 7 and not os.path.exists("missing.txt")
+with open("home/khipu-report-4.txt") as report:
+    assert "6 cords" in report.read()
