@@ -67,7 +67,7 @@ fn kept_sums(khipu: Khipu, labels: [Text], kept: [Standing]) -> Text {
 // Each verdict that stands is on one of the sums that are found, and no two are on the same one.
 fn counts(khipu: Khipu, reviewed: Review, kept: Size) -> Text {
   (found, judged) = (search.find(khipu, :anywhere).size, reviewed.standing.size)
-  "Searching anywhere in each row, {found.with_noun("sum", "sums")} found: "
+  "Searching anywhere in each row, {found} {if found == 1 { "sum" } else { "sums" }} found: "
     + "{kept} kept, {judged - kept} rejected and {found - judged} unjudged.\n"
     + "Verdicts on sums that no longer stand: {reviewed.lapsed.size} lapsed.\n"
 }

@@ -1,5 +1,5 @@
 #!/usr/bin/env python3
-"""Searches and edits khipus of 2,000 pendants, more than any real one has, in the built program."""
+"""Searches, judges and edits khipus of 2,000 pendants, more than any real one has, in the built program."""
 import fcntl
 import json
 import os
@@ -12,6 +12,7 @@ import termios
 import time
 
 PENDANTS = 2000
+VERDICTS = 500
 
 
 def cord(number):
@@ -71,7 +72,14 @@ def check(values):
         sums = count_sums(values)
         press(keyboard, "F", f"Possible sum 1 of {sums} ")
         press(keyboard, "p", f"Possible sum {sums} of {sums} ")
+        press(keyboard, "n" + "kojo" * (VERDICTS // 2) + "K", f"Judged sum 1 of {VERDICTS} ")
+        press(keyboard, "w", "khipu-report-1.txt")
+        press(keyboard, "\x1b", f"Possible sum {VERDICTS + 1} of {sums} · unjudged")
         press(keyboard, "\x1b", "Proposed value")
+
+        # A cord at the left end moves every cord of every verdict.
+        press(keyboard, "\x1b[H" + "A" * 20 + "X" * 19 + "r", "Value unknown: unreadable.")
+        press(keyboard, "X", "Removed 1 cord.")
         press(keyboard, "\x1b[H" + "D" * 200 + "x", "Value unknown: broken.")
         os.write(keyboard, b"q")
         deadline = time.monotonic() + 60
@@ -85,7 +93,18 @@ def check(values):
     assert termios.tcgetattr(terminal) == settings, "the terminal wasn't put back"
     cords[0]["observed"]["is_broken"] = True
     with open("large.json") as file:
-        assert json.load(file)["khipu"]["cords"] == cords
+        saved = json.load(file)["khipu"]
+    assert saved["cords"] == cords
+    assert [verdict["decision"] for verdict in saved["verdicts"]] == ["kept", "rejected"] * (VERDICTS // 2)
+    for verdict in saved["verdicts"]:
+        assert values[verdict["cords"]["total"]] == sum(values[at] for at in verdict["cords"]["run"])
+
+    with open("khipu-report-1.txt") as file:
+        report = file.read()
+    os.remove("khipu-report-1.txt")
+    half = VERDICTS // 2
+    assert f"{sums} sums found: {half} kept, {half} rejected and {sums - VERDICTS} unjudged" in report
+    assert sum(line.startswith("P") for line in report.splitlines()) == PENDANTS + half
 
 
 numbers = random.Random(1)
