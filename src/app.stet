@@ -3,6 +3,7 @@ import ./desk { Desk, Edit }
 import ./field { Field }
 import ./khipu { Khipu }
 import ./reading
+import ./search
 import ./sums { Reach }
 import ./verdict { Decision }
 
@@ -70,6 +71,13 @@ pub fn App.find_sums(edit self, reach: Reach) {
 }
 
 pub fn App.judge_match(edit self, decision: Decision) {
+  // The verdict goes on the very cords of the match that's shown.
+  claim if old @desk.findings is some(shown) {
+    @desk.khipu.verdicts.any(given => {
+      given.decision == decision and search.is_on(shown.current(), given.cords)
+    })
+  }
+
   findings = @desk.findings else panic("a match is open")
   @apply(:judgment(:decide(findings.current().cords(), decision)))
 }

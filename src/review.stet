@@ -62,11 +62,18 @@ pub fn of(khipu: Khipu) -> Review {
     first_reason(khipu, khipu.verdicts[entry.index].cords) is :not_a_sum
   }
 
-  rows = search.read_rows(khipu)
+  answers = search.find_judged(khipu)
   is_unknown = khipu.cords.map(cord => reading.value(cord.value) is none)
   var review = Review {}
   for index, given in khipu.verdicts {
-    if search.find_on(rows, given.cords) is some(found) {
+    invariant every entry in review.standing { stands_as(khipu, entry.index, entry.found) }
+    invariant every entry in review.lapsed { has_lapsed(khipu, entry) }
+    invariant every done in 0..index {
+      review.standing.any(entry => entry.index == done)
+        or review.lapsed.any(entry => entry.index == done)
+    }
+
+    if answers[index] is some(found) {
       review.standing.push(Standing { index, found })
     } else {
       review.lapsed.push(Lapsed { index, lapse: lapse_of(given.cords, is_unknown) })
@@ -79,6 +86,7 @@ pub fn of(khipu: Khipu) -> Review {
 
 fn lapse_of(cords: SumCords, is_unknown: [Bool]) -> Lapse {
   if cords.has_removed() { return :cord_removed }
-  own = [cords.total] + cords.run
-  if own.any(place => place is some(at) and is_unknown[at]) { :cord_unknown } else { :not_a_sum }
+  has_unknown = (cords.total is some(total) and is_unknown[total])
+    or cords.run.any(place => place is some(at) and is_unknown[at])
+  if has_unknown { :cord_unknown } else { :not_a_sum }
 }

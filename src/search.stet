@@ -133,25 +133,85 @@ pub fn find(khipu: Khipu, reach: Reach) -> List<Match> {
   matches
 }
 
-// Reads the rows once, for any number of calls to `find_on`.
-pub fn read_rows(khipu: Khipu) -> List<Frozen<Row>> {
+// `answer` is the sum that a search anywhere would find on exactly these cords, if there is one.
+pub spec fn is_answer_for(answer: Match?, cords: SumCords, khipu: Khipu) -> Bool {
+  match answer {
+    some(found) => is_wanted(found, khipu, :anywhere) and is_on(found, cords)
+    none => every found: Match {
+      not (is_wanted(found, khipu, :anywhere) and is_on(found, cords))
+    }
+  }
+}
+
+// Returns the match for each of the khipu's verdicts, without searching for any others.
+pub fn find_judged(khipu: Khipu) -> List<Match?> {
+  claim result.size == khipu.verdicts.size
+  claim every index, given in khipu.verdicts { is_answer_for(result[index], given.cords, khipu) }
+
+  all_rows = read_rows(khipu)
+  var answers = List<Match?>()
+  for given in khipu.verdicts {
+    answers.push(find_on(all_rows, given.cords, proof_only(khipu)))
+  }
+
+  answers
+}
+
+spec fn are_rows_of(all_rows: [Frozen<Row>], khipu: Khipu) -> Bool {
+  (every row in all_rows { is_row(row.cords, khipu) and is_read_from(row.value, khipu) })
+    and every found: Match {
+      if is_sound(found, khipu) { all_rows.has(found.row) }
+    }
+}
+
+fn read_rows(khipu: Khipu) -> List<Frozen<Row>> {
+  claim are_rows_of(result, khipu)
+
   rows(khipu).map(cords => Frozen.of(read_row(khipu, cords)))
 }
 
-// Returns the match that a search anywhere would find on exactly these cords, without searching.
-pub fn find_on(all_rows: [Frozen<Row>], cords: SumCords) -> Match? {
-  total = try cords.total
-  (first, last) = (try (try cords.run.first()), try (try cords.run.last()))
-  row = try all_rows.first_where(row => row.cords.has(total))
+fn find_on(all_rows: [Frozen<Row>], cords: SumCords, khipu: ProofOnly<Khipu>) -> Match? {
+  proved require are_rows_of(all_rows, khipu)
+  claim is_answer_for(result, cords, khipu)
+
+  for done, row in all_rows {
+    invariant every found: Match {
+      if is_wanted(found, khipu, :anywhere) and is_on(found, cords) {
+        not all_rows[..done].has(found.row)
+      }
+    }
+
+    if find_in_row(row, cords) is some(found) { return found }
+  }
+
+  none
+}
+
+fn find_in_row(row: Frozen<Row>, cords: SumCords) -> Match? {
+  proved require row.values.size == row.cords.size
+  proved require every left in 0..row.cords.size {
+    every right in left + 1..row.cords.size { row.cords[left] < row.cords[right] }
+  }
+
+  claim match result {
+    some(found) =>
+      found.row == row and sums.is_wanted(row.values, :anywhere, found.sum) and is_on(found, cords)
+    none => every sum: Sum {
+      not (sums.is_wanted(row.values, :anywhere, sum) and is_on(Match { row, sum }, cords))
+    }
+  }
+
   sum = Sum {
-    cord: try row.cords.find(total),
-    first: try row.cords.find(first),
-    last: try row.cords.find(last),
+    cord: try row.place_of(cords.total),
+    first: try row.place_of(try cords.run.first()),
+    last: try row.place_of(try cords.run.last()),
   }
 
   found = Match { row, sum }
   if sums.would_find(row.values, sum) and found.cords() == cords { found } else { none }
 }
+
+fn Row.place_of(self, cord: Size?) -> Size? { @cords.find(try cord) }
 
 // A row at this depth that the cords from `end` on can still join.
 spec fn is_open_row(cords: [Size], khipu: Khipu, depth: Int, end: Int) -> Bool {
@@ -233,6 +293,8 @@ pub fn Match.addends(self) -> List<Term> {
 
 // The cords that a verdict on this match is about.
 pub fn Match.cords(self) -> SumCords {
+  claim if @sum.first <= @sum.last { is_on(self, result) }
+
   var run = List<Size?>()
   for at in @sum.first..=@sum.last {
     if at != @sum.cord { run.push(@row.cords[at]) }

@@ -52,18 +52,26 @@ pub fn would_find(values: [Nat?], sum: Sum) -> Bool {
   claim result == is_wanted(values, :anywhere, sum)
 
   if not (sum.first < sum.last < values.size and sum.cord < values.size) { return false }
-  for end in [sum.first, sum.last] {
-    if end == sum.cord or (values[end] is some(number) and number.is_zero()) { return false }
-  }
+  if sum.cord == sum.first or sum.cord == sum.last { return false }
+  if not is_above_zero(values[sum.first]) or not is_above_zero(values[sum.last]) { return false }
 
+  wanted = values[sum.cord] else return false
   var total = Nat.zero()
   for at in sum.first..sum.last + 1 {
+    invariant every done in sum.first..at { values[done] is not none }
+    invariant total.value()
+      == values[sum.first..at].sum(value => amount(value))
+        - if sum.first <= sum.cord < at { wanted.value() } else { 0 }
+
     number = values[at] else return false
     if at != sum.cord { total = total.add(number) }
   }
 
-  values[sum.cord] == total
+  proof wanted.equals_by_value(total)
+  wanted == total
 }
+
+fn is_above_zero(value: Nat?) -> Bool { value is some(number) and not number.is_zero() }
 
 // Returns the sums in no particular order. It takes time in proportion to the number of runs.
 pub fn find(values: [Nat?], reach: Reach) -> List<Sum> {
