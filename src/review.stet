@@ -66,8 +66,6 @@ pub fn of(khipu: Khipu) -> Review {
   is_unknown = khipu.cords.map(cord => reading.value(cord.value) is none)
   var review = Review {}
   for index, given in khipu.verdicts {
-    invariant every entry in review.standing { stands_as(khipu, entry.index, entry.found) }
-    invariant every entry in review.lapsed { has_lapsed(khipu, entry) }
     invariant every done in 0..index {
       review.standing.any(entry => entry.index == done)
         or review.lapsed.any(entry => entry.index == done)

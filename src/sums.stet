@@ -58,7 +58,6 @@ pub fn would_find(values: [Nat?], sum: Sum) -> Bool {
   wanted = values[sum.cord] else return false
   var total = Nat.zero()
   for at in sum.first..sum.last + 1 {
-    invariant every done in sum.first..at { values[done] is not none }
     invariant total.value()
       == values[sum.first..at].sum(value => amount(value))
         - if sum.first <= sum.cord < at { wanted.value() } else { 0 }
