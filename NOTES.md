@@ -32,13 +32,13 @@
 - `o` looks only among the matches of the search that's open, and stays put if the one that's shown is the last to judge.
 - A judged sum stands while `F` would find it on exactly its cords. Otherwise it has lapsed, for the first reason that applies: "a cord was removed", "a cord is unknown" (one of its own), "no longer a sum". It keeps its verdict and comment, and can stand again. Only undo brings back a removed cord.
 - A match shows three rows of its comment. Enter, `K` and the report show all of it.
-- `K` lists the standing sums in `F`'s order, and then the lapsed ones, earliest judged first and without values. It opens with the first chosen, and Esc goes back to the match if one was shown.
+- `K` lists the standing sums in `F`'s order, and then the lapsed ones, earliest judged first and without values. It opens with the first chosen, and Esc goes back to the match if one was shown. `f`, `F` and `q` work there too. Scrolling takes the choice along, so it's always in view.
 - `w` writes `khipu-report-N.txt` in the working folder, with the lowest N from 1 that's free. It isn't a change to the khipu, and if it fails, work goes on.
 - The report cuts nothing short. It has the title and any invented label, every cord, the kept sums that stand, how many of `F`'s sums are kept, rejected and unjudged, and how many verdicts have lapsed.
 - Labels such as P2s1 follow from where a cord hangs, so adding or removing a cord renumbers those after it.
 - Undo goes back to the start of the session, and isn't saved. Nor is text that hasn't been accepted with Enter.
 - Esc and a key that arrives within 50 ms of it are read as Alt and that key, so they don't cancel.
-- A file is made at the first change. One that's damaged, or has a field that this version doesn't know, is refused and left alone.
+- A file is made at the first change. One that's damaged, has a field that this version doesn't know, or has a verdict on a cord that it lacks or two on one sum, is refused and left alone.
 - A symbolic link to the file or its folder is followed, and stays a link.
 - After the first change, a file that's removed or renamed while the desk is open is made again. A desk that has changed nothing writes nothing, whatever happens to its file.
 - `--sample` reopens a sample that was changed, and refuses a file that holds a khipu which isn't invented.
