@@ -1,7 +1,7 @@
 # Notes
 
 ## Open questions about the spec
-- **Does changing a verdict change when it was judged?** Lapsed sums are listed "earliest judged first". Here a sum keeps its place when `k` replaces `j` or its comment changes. One that's forgotten and judged again goes last.
+- **Is swapping two cords that are exactly alike a step to undo?** The khipu may read the same afterward, and other edits that change nothing aren't steps. Here every move is one, so that `u` after a move never takes back an earlier edit instead. If the khipu reads the same, there's nothing to save.
 
 ## Rules that must always hold
 1. A broken or unreadable cord has an unknown value. It is never counted as zero, skipped over, or part of a match.
@@ -14,6 +14,8 @@
 8. A verdict stays with the cords that I gave it to, until I forget it or undo it.
 9. A sum is listed or reported as standing only if it's exact now and rests on no unknown cord.
 10. Judging and reporting change no cord, and a report replaces no file.
+11. A move adds no cord and loses none, and every cord still hangs from the cord that it hung from.
+12. Moving a cord one way and then back leaves the khipu exactly as it was.
 
 ## Other rules
 - `f` finds runs that touch their cord: on its left, on its right or around it. `F` also finds runs farther away.
@@ -26,16 +28,19 @@
 - Unconventional knots, such as a long knot in the tens, are still read, and the cord is marked as unusual.
 - An overrule stays in force when the cord's knots change, until it's cleared.
 - A run may pass over cords of zero, and a run that has only zeros between it and its cord counts as beside it.
+- While transcribing, `<` and `>` swap the cord at the cursor with its neighbor on that side. Both take along their subsidiaries and all that's recorded on them, and the cursor goes with its cord, at the same position. With no neighbor there, the key is refused.
 - While matches or the judged sums are shown, keys change verdicts and their comments, and nothing else in the khipu.
 - A verdict belongs to a sum's total and to every cord of its run, zeros included, whichever search found it. Both searches list every match in the same order, whatever its verdict.
+- The order of a run's cords is no part of a verdict, so swapping two of them leaves it standing if `F` still finds the sum. It lapses if a move puts another cord into the run, or one of its zeros at an end. A run is listed from left to right as it hangs now, and "removed" keeps its place in it.
 - `k` and `j` replace each other and leave the comment. `m` and `z` are refused on a sum with no verdict. Each verdict, comment or forgetting is one change to undo, and repeating a verdict is none.
 - `o` looks only among the matches of the search that's open, and stays put if the one that's shown is the last to judge.
 - A judged sum stands while `F` would find it on exactly its cords. Otherwise it has lapsed, for the first reason that applies: "a cord was removed", "a cord is unknown" (one of its own), "no longer a sum". It keeps its verdict and comment, and can stand again. Only undo brings back a removed cord.
 - A match shows three rows of its comment. Enter, `K` and the report show all of it.
 - `K` lists the standing sums in `F`'s order, and then the lapsed ones, earliest judged first and without values. It opens with the first chosen, and Esc goes back to the match if one was shown. `f`, `F` and `q` work there too. Scrolling takes the choice along, so it's always in view.
+- A sum keeps its place in "earliest judged first" when its verdict or comment changes. One that's forgotten and judged again goes last.
 - `w` writes `khipu-report-N.txt` in the working folder, with the lowest N from 1 that's free. It isn't a change to the khipu, and if it fails, work goes on.
 - The report cuts nothing short. It has the title and any invented label, every cord, the kept sums that stand, how many of `F`'s sums are kept, rejected and unjudged, and how many verdicts have lapsed.
-- Labels such as P2s1 follow from where a cord hangs, so adding or removing a cord renumbers those after it.
+- Labels such as P2s1 follow from where a cord hangs, so adding or removing a cord renumbers those after it, and a move renumbers the two cords and their subsidiaries.
 - Undo goes back to the start of the session, and isn't saved. Nor is text that hasn't been accepted with Enter.
 - Esc and a key that arrives within 50 ms of it are read as Alt and that key, so they don't cancel.
 - A file is made at the first change. One that's damaged, has a field that this version doesn't know, or has a verdict on a cord that it lacks or two on one sum, is refused and left alone.
