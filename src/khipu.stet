@@ -1,7 +1,7 @@
 // The record of a khipu: its cords, what the researcher saw on each, and the verdicts on its sums.
 // Nothing here turns knots into numbers.
 import json { Json }
-import ./verdict { Decision, Splice, SumCords, Verdict }
+import ./verdict { Crossing, Decision, Splice, SumCords, Verdict }
 
 pub type Turns = Int where it >= 2
 pub type Knot = single | long(Turns) | figure_eight
@@ -58,6 +58,8 @@ pub Khipu is Json
 // Where a new cord goes, in relation to one that is already there.
 pub type Placement = before | after | below
 
+pub type Side = left | right
+
 pub fn Khipu.new() -> Khipu { Khipu {} }
 
 // Returns the index just past the last of this cord's subsidiaries, at any depth.
@@ -86,7 +88,8 @@ pub fn Khipu.add_cord(edit self, placement: Placement, at: Size) -> Size {
   index = if placement is :before { at } else { @branch_end(at) }
   depth = if placement is :below { @cords[at].depth + 1 } else { @cords[at].depth }
   @cords.insert(index, Frozen.of(Cord { depth }))
-  @verdicts = following(@verdicts, Splice { start: index, end: index, added: 1 })
+  splice = Splice { start: index, end: index, added: 1 }
+  @verdicts = following(@verdicts, cords => cords.after_splice(splice))
   index
 }
 
@@ -96,13 +99,44 @@ pub fn Khipu.remove_cord(edit self, at: Size) {
 
   end = @branch_end(at)
   @cords.remove_range(at, end)
-  @verdicts = following(@verdicts, Splice { start: at, end, added: 0 })
+  splice = Splice { start: at, end, added: 0 }
+  @verdicts = following(@verdicts, cords => cords.after_splice(splice))
+}
+
+// Returns the next cord on that side that hangs from the same cord as the cord `at`.
+fn Khipu.neighbor(self, at: Size, side: Side) -> Size? {
+  require at < @cords.size
+
+  depth = @cords[at].depth
+  nearest = match side {
+    :left => try @cords[..at].find_last_where(cord => cord.depth <= depth)
+    :right => @branch_end(at)
+  }
+
+  if @cords.get(nearest)?.depth == depth { nearest } else { none }
+}
+
+// Swaps a cord with its neighbor, each with all that hang from it, and returns its new index.
+// Returns none if it has no neighbor on that side.
+pub fn Khipu.move_cord(edit self, at: Size, side: Side) -> Size? {
+  require at < @cords.size
+
+  other = try @neighbor(at, side)
+  (left, right) = (min(at, other), max(at, other))
+  end = @branch_end(right)
+  @cords = @cords[..left] + @cords[right..end] + @cords[left..right] + @cords[end..]
+  crossing = Crossing { left, right, end }
+  @verdicts = following(@verdicts, cords => cords.after_crossing(crossing))
+  crossing.moved(at)
 }
 
 // A verdict whose cords haven't moved stays shared with the earlier versions.
-fn following(verdicts: [Frozen<Verdict>], splice: Splice) -> List<Frozen<Verdict>> {
+fn following(
+  verdicts: [Frozen<Verdict>],
+  moved: fn(SumCords) -> SumCords,
+) -> List<Frozen<Verdict>> {
   verdicts.map(given => {
-    cords = given.cords.after(splice)
+    cords = moved(given.cords)
     if cords == given.cords { given } else { Frozen.of(Verdict { ..given.value, cords }) }
   })
 }

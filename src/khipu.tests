@@ -32,6 +32,22 @@ test "a cord is removed with its subsidiaries, and no others" {
   expect notes(khipu) == ["P2"]
 }
 
+test "a cord and its neighbor change places, each with its subsidiaries" {
+  var khipu = branching()
+  expect khipu.move_cord(3, :left) == 1
+  expect notes(khipu) == ["P1", "P1s2", "P1s1", "P1s1s1", "P2"]
+  expect khipu.move_cord(0, :right) == 1
+  expect notes(khipu) == ["P2", "P1", "P1s2", "P1s1", "P1s1s1"]
+  expect khipu.labels() == ["P1", "P2", "P2s1", "P2s2", "P2s2s1"]
+}
+
+test "a cord doesn't move past the end of its row" {
+  var khipu = branching()
+  for at in [0, 1, 2] { expect khipu.move_cord(at, :left) is none }
+  for at in [2, 3, 4] { expect khipu.move_cord(at, :right) is none }
+  expect khipu == branching()
+}
+
 test "tying high on a cord leaves empty positions below, and untying leaves no trace" {
   var observed = Observation {}
   observed.change_cluster(2, cluster => cluster.knots.push(:single))
@@ -69,6 +85,27 @@ test "a verdict follows its cords, and a removed cord's place never passes to an
   khipu.remove_cord(3)
   expect khipu.add_pendant() == 3
   expect khipu.verdicts[0].cords == SumCords { total: 0, run: [none, none] }
+}
+
+test "a verdict follows cords that move, and its run still goes from left to right" {
+  var khipu = branching()
+  khipu.judge(SumCords { total: 2, run: [1, 3] }, :kept)
+  _ = khipu.move_cord(1, :right)
+  expect khipu.verdicts[0].cords == SumCords { total: 3, run: [1, 2] }
+
+  _ = khipu.move_cord(4, :left)
+  expect khipu.verdicts[0].cords == SumCords { total: 4, run: [2, 3] }
+}
+
+test "runs that only a file could give stay apart through a move, and come back as they were" {
+  var khipu = branching()
+  runs: List<List<Size?>> = [[], [1, 3], [3, 1], [1, 3, 1], [1, 2, 3], [2, 3], [4, 0], [0, 4]]
+  for run in runs { khipu.judge(SumCords { total: 0, run }, :kept) }
+  before = copy khipu
+  landed = khipu.move_cord(each(0, 1), :right) else panic("it has a neighbor")
+  expect Set.of(khipu.verdicts.map(given => copy given.cords)).size == runs.size
+  _ = khipu.move_cord(landed, :left)
+  expect khipu == before
 }
 
 test "judging a sum again keeps its comment and its place, and forgetting it doesn't" {

@@ -32,6 +32,37 @@ fn Splice.moved(self, place: Size?) -> Size? {
 }
 
 // Returns where the same cords are after the splice.
-pub fn SumCords.after(self, splice: Splice) -> SumCords {
+pub fn SumCords.after_splice(self, splice: Splice) -> SumCords {
   SumCords { total: splice.moved(@total), run: @run.map(place => splice.moved(place)) }
+}
+
+// The neighbors at `left` and `right` changed places, each with its subsidiaries. Those of `right`
+// went up to `end`.
+pub data Crossing { left: Size, right: Size, end: Size } where left < right < end
+
+// Returns where the cord that was at `at` is now.
+pub fn Crossing.moved(self, at: Size) -> Size {
+  if at < @left or at >= @end { return at }
+  if at < @right { at + (@end - @right) } else { at - (@right - @left) }
+}
+
+// Returns where the same cords are after the crossing. If the run has both neighbors, they change
+// places in it too, so that it still goes from left to right. Sorting it couldn't be reversed if a
+// file gave it in another order, and might leave one sum with two verdicts.
+pub fn SumCords.after_crossing(self, crossing: Crossing) -> SumCords {
+  (left, right) = (crossing.left, crossing.right)
+  has_both = @run.has(left) and @run.has(right)
+  run = @run.map(place => place.map(at => {
+    cord = if has_both and at == left {
+      right
+    } else if has_both and at == right {
+      left
+    } else {
+      at
+    }
+
+    crossing.moved(cord)
+  }))
+
+  SumCords { total: @total.map(at => crossing.moved(at)), run }
 }
