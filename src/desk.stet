@@ -2,7 +2,7 @@
 // nothing about keys or the screen.
 part desk_edits
 
-import ./khipu { Cluster, Cord, Khipu, Knot, Observation, Overrule, Placement }
+import ./khipu { Cluster, Cord, Khipu, Knot, Observation, Overrule, Placement, Side }
 import ./search { Match }
 import ./sums { Reach }
 import ./verdict { Decision, SumCords, Verdict }
@@ -31,6 +31,7 @@ pub type Edit =
   | add_pendant
   | add_cord(Placement)
   | remove_cord
+  | move_cord(Side)
   | mark(Mark)
   | overrule(Overrule?)
   | title(Text)
@@ -39,12 +40,14 @@ pub type Edit =
   | judgment(Judgment)
 
 // An edit that was asked for can't be made.
-pub table Refusal | message: Str {
-  no_cord         | "There's no cord yet."
-  no_knot         | "There's no knot at this position."
-  no_verdict      | "This sum has no verdict yet. Press k to keep it, or j to reject it."
-  nothing_to_undo | "There's nothing to undo."
-  nothing_to_redo | "There's nothing to redo."
+pub table Refusal   | message: Str {
+  no_cord           | "There's no cord yet."
+  no_left_neighbor  | "This cord has no neighbor on its left that hangs from the same cord."
+  no_right_neighbor | "This cord has no neighbor on its right that hangs from the same cord."
+  no_knot           | "There's no knot at this position."
+  no_verdict        | "This sum has no verdict yet. Press k to keep it, or j to reject it."
+  nothing_to_undo   | "There's nothing to undo."
+  nothing_to_redo   | "There's nothing to redo."
 }
 
 // The matches of a search that found some, and the one that's being shown.
@@ -121,8 +124,8 @@ pub fn Desk.apply(edit self, change: Edit) {
     @cursor.position == if change is :add_pendant | :add_cord(_) { 0 } else { old @cursor.position }
   }
 
-  // Whatever it replaces is kept for undo.
-  claim if @khipu == old @khipu {
+  // Whatever it replaces is kept for undo. A move counts even if its two cords are exactly alike.
+  claim if @khipu == old @khipu and not (succeeds and change is :move_cord(_)) {
     identical(self, old self)
   } else {
     @past == old @past + [old @version()] and @future.is_empty()
@@ -130,7 +133,7 @@ pub fn Desk.apply(edit self, change: Edit) {
 
   var khipu = copy @khipu.value
   cord = apply_to(edit khipu, @cursor, change)
-  if khipu == @khipu.value { return }
+  if khipu == @khipu.value and change is not :move_cord(_) { return }
 
   is_new_cord = khipu.cords.size > @khipu.cords.size
   cursor = Cursor { cord, position: if is_new_cord { 0 } else { @cursor.position } }
@@ -236,6 +239,8 @@ fn apply_to(edit khipu: Khipu, cursor: Cursor, change: Edit) -> Size {
     :add_pendant => return khipu.add_cord(:after, khipu.pendant_of(at))
     :add_cord(placement) => return khipu.add_cord(placement, at)
     :remove_cord => khipu.remove_cord(at)
+    :move_cord(:left) => return khipu.move_cord(at, :left) else fail Refusal.no_left_neighbor
+    :move_cord(:right) => return khipu.move_cord(at, :right) else fail Refusal.no_right_neighbor
     :overrule(overrule) => khipu.overrule(at, overrule)
     :mark(mark) => khipu.observe(at, marked(khipu.cords[at].observed, cursor.position, mark))
   }

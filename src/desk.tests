@@ -53,6 +53,28 @@ test "undo brings back a removed branch, and the cursor" {
   expect desk.khipu.value == original and desk.cursor.cord == 1
 }
 
+test "a move takes the cursor along, and is one step even if the cords are alike" {
+  (before, after) = each(("1 >2 3 >4", "3 >4 1 >2"), ("1 >2 1 >2", "1 >2 1 >2"))
+  var desk = Desk.new(sketch(before))
+  desk.go_up()
+  desk.apply(:move_cord(:right))
+  expect desk.khipu.value == sketch(after) and desk.cursor == Cursor { cord: 2, position: 1 }
+
+  desk.undo()
+  expect desk.khipu.value == sketch(before) and desk.cursor == Cursor { cord: 0, position: 1 }
+  expect desk.undo() fails :nothing_to_undo
+
+  desk.redo()
+  expect desk.khipu.value == sketch(after) and desk.cursor == Cursor { cord: 2, position: 1 }
+}
+
+test "a subsidiary doesn't move to the next cord that has some" {
+  var desk = Desk.new(sketch("1 >2 3 >4"))
+  desk.go_to_cord(each(1, 3))
+  expect desk.apply(:move_cord(:left)) fails :no_left_neighbor
+  expect desk.apply(:move_cord(:right)) fails :no_right_neighbor
+}
+
 test "a new edit ends redo" {
   var desk = Desk.new(sketch("1"))
   desk.apply(:remove_cord)
@@ -117,6 +139,7 @@ test "every edit can be undone and redone" (steps: List<Step>) {
   var desk = Desk.new(khipu)
   var versions: List<Khipu> = [desk.khipu.value]
   for step in steps {
+    from = desk.cursor.cord
     match step {
       :change(change) => desk.apply(change) catch _ {}
       :go_to(cord) => desk.go_to_cord(cord)
@@ -125,7 +148,8 @@ test "every edit can be undone and redone" (steps: List<Step>) {
     }
 
     expect desk.cursor.cord < max(desk.khipu.cords.size, 1)
-    if versions.last() != desk.khipu.value { versions.push(desk.khipu.value) }
+    has_moved = step is :change(:move_cord(_)) and desk.cursor.cord != from
+    if has_moved or versions.last() != desk.khipu.value { versions.push(desk.khipu.value) }
   }
 
   for earlier in reverse versions[..versions.size - 1] {

@@ -2,8 +2,8 @@
 // helper with the code that makes the edits, so that one slip can't change both.
 part of desk
 
-// An edit needs a cord unless it's about the whole khipu or hangs the first pendant, and untying
-// needs a knot. A judgment needs the cords or the verdict that it names.
+// An edit needs a cord unless it's about the whole khipu or hangs the first pendant. Untying needs
+// a knot, and a move a neighbor. A judgment needs the cords or the verdict that it names.
 spec fn is_refused(khipu: Khipu, cursor: Cursor, change: Edit) -> Bool {
   if change is :judgment(judgment) {
     return match judgment {
@@ -14,19 +14,27 @@ spec fn is_refused(khipu: Khipu, cursor: Cursor, change: Edit) -> Bool {
   }
 
   if khipu.cords.is_empty() {
-    return change is :add_cord(:below) | :remove_cord | :overrule(_) | :mark(_)
+    return change is :add_cord(:below) | :remove_cord | :move_cord(_) | :overrule(_) | :mark(_)
   }
+
+  if change is :move_cord(side) { return not has_neighbor(khipu, cursor.cord, side) }
 
   change is :mark(:untie)
     and khipu.cords.get(cursor.cord) is some(cord)
     and seen_at(cord.observed, cursor.position).knots.is_empty()
 }
 
+spec fn has_neighbor(khipu: Khipu, at: Size, side: Side) -> Bool {
+  any other in 0..khipu.cords.size {
+    search.are_neighbors(khipu, at, other) and if side is :left { other < at } else { other > at }
+  }
+}
+
 spec fn is_hanging(khipu: Khipu, place: Size?) -> Bool {
   place is some(at) and at < khipu.cords.size
 }
 
-// `landed` is the cord that the cursor is on afterward, which is the new one if one was added.
+// `landed` is the cord that the cursor is on afterward, which is any that was added or moved.
 spec fn is_edited(before: Khipu, after: Khipu, cursor: Cursor, change: Edit, landed: Int) -> Bool {
   at = cursor.cord
   after.is_invented == before.is_invented
@@ -39,6 +47,7 @@ spec fn is_edited(before: Khipu, after: Khipu, cursor: Cursor, change: Edit, lan
       :add_pendant | :add_cord(_) => has_new_cord(before, after, landed)
         and hangs_as_asked(before, at, change, landed, after.cords[landed].depth)
       :remove_cord => lacks_branch(before, after, at)
+      :move_cord(side) => is_moved(before, after, at, side, landed)
       :overrule(overrule) => differs_only_at(before, after, at)
         and after.cords[at].value == Cord { ..before.cords[at].value, overrule }
       :mark(mark) => differs_only_at(before, after, at)
@@ -50,6 +59,7 @@ spec fn is_edited(before: Khipu, after: Khipu, cursor: Cursor, change: Edit, lan
       :judgment(judgment) => is_judged(before, after, judgment)
       :add_pendant | :add_cord(_) => verdicts_follow(before, after, landed)
       :remove_cord => verdicts_follow(before, after, at)
+      :move_cord(side) => verdicts_cross(before, after, pair_of(before, at, side, landed))
       else => after.verdicts == before.verdicts
     }
 }
@@ -127,6 +137,73 @@ spec fn lacks_branch(before: Khipu, after: Khipu, at: Size) -> Bool {
   at < before.cords.size
     and ends_branch(before, at, before.cords[at].depth, end)
     and after.cords == before.cords[..at] + before.cords[end..]
+}
+
+// Two neighbors, and the place just past the subsidiaries of the one on the right.
+spec data Pair { left: Int, right: Int, end: Int }
+
+// The pair that has to change places for the cord `at` to end up at `landed`.
+spec fn pair_of(khipu: Khipu, at: Size, side: Side, landed: Int) -> Pair {
+  own_end = end_of_branch(khipu, at)
+  match side {
+    :left => Pair { left: landed, right: at, end: own_end }
+    :right => Pair { left: at, right: own_end, end: own_end + landed - at }
+  }
+}
+
+spec fn end_of_branch(khipu: Khipu, at: Size) -> Int {
+  top = khipu.cords.get(at) else return at
+  later = khipu.cords[at + 1..]
+  at + 1 + (later.find_where(cord => cord.depth <= top.depth) else later.size)
+}
+
+// The cord `at` and the next neighbor on that side have changed places, each with all that hung
+// from it and no other.
+spec fn is_moved(before: Khipu, after: Khipu, at: Size, side: Side, landed: Int) -> Bool {
+  Pair { left, right, end } = pair_of(before, at, side, landed)
+  was = before.cords
+  0 <= left < right < was.size
+    and was[left].depth == was[right].depth
+    and ends_branch(before, left, was[left].depth, right)
+    and ends_branch(before, right, was[right].depth, end)
+    and after.cords == was[..left] + was[right..end] + was[left..right] + was[end..]
+}
+
+// Where the cord that was at `at` is, once the pair has changed places.
+spec fn place_after(pair: Pair, at: Int) -> Int {
+  if pair.left <= at < pair.right {
+    pair.end - (pair.right - at)
+  } else if pair.right <= at < pair.end {
+    pair.left + (at - pair.right)
+  } else {
+    at
+  }
+}
+
+// Every verdict says what it did, about the same cords. If its run has both of the pair, each now
+// stands where the other did in that run.
+spec fn verdicts_cross(before: Khipu, after: Khipu, pair: Pair) -> Bool {
+  after.verdicts.size == before.verdicts.size and every at, was in before.verdicts {
+    now = after.verdicts[at]
+    has_pair = is_in_run(was.cords, pair.left) and is_in_run(was.cords, pair.right)
+    now.value == Verdict { ..was.value, cords: now.cords }
+      and is_crossed(was.cords.total, now.cords.total, pair, false)
+      and now.cords.run.size == was.cords.run.size
+      and every term, place in was.cords.run {
+        is_crossed(place, now.cords.run[term], pair, has_pair)
+      }
+  }
+}
+
+spec fn is_in_run(cords: SumCords, cord: Int) -> Bool {
+  any place in cords.run { place is some(at) and at == cord }
+}
+
+spec fn is_crossed(was: Size?, now: Size?, pair: Pair, has_pair: Bool) -> Bool {
+  at = was else return now is none
+  is_traded = has_pair and (at == pair.left or at == pair.right)
+  now is some(moved)
+    and moved == place_after(pair, if is_traded { pair.left + pair.right - at } else { at })
 }
 
 spec fn differs_only_at(before: Khipu, after: Khipu, at: Size) -> Bool {
