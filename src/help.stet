@@ -4,13 +4,13 @@ import extra/tui { Style }
 
 // A line that isn't indented is a heading.
 const page = """
-  Moving
+  Cords
     ← →  choose a cord (also Home, End, PgUp, PgDn)
     ↑ ↓  choose a position; keep going up for thousands and beyond
-  Cords
     p  add a pendant             b    branch a subsidiary from this cord
     c  record its color          a A  add a neighbor after it, or before it
     n  write a note on it        X    remove it and its subsidiaries
+    < >  move it and its subsidiaries past its left or right neighbor
   Knots
     s  tie a single knot ●       Backspace  untie the last knot here
     l  tie a long knot §         i          insert an empty position here

@@ -34,6 +34,8 @@ pub fn transcribe(edit app: App) {
   if is_typed('a') { app.apply(:add_cord(:after)) }
   if is_typed('A') { app.apply(:add_cord(:before)) }
   if is_typed('X') { app.remove_cord() }
+  if is_typed('<') { app.apply(:move_cord(:left)) }
+  if is_typed('>') { app.apply(:move_cord(:right)) }
 
   if is_typed('s') { app.apply(:mark(:tie(:single))) }
   if is_typed('l') { app.ask_about_cord(:choosing_turns) }

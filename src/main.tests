@@ -374,3 +374,27 @@ test "two desks that report at once get a file each" with scenarios {
     }
   })
 }
+
+test "a refused move makes no file" with scenarios {
+  scenarios.run(main, autostart: false, () => {
+    desk = start("--sample")
+    press(desk, "<", "no neighbor on its left")
+    press(desk, "\x1b[F>", "no neighbor on its right")
+    expect quit(desk) == 0 and read_file("invented-sample.json") is none
+  })
+}
+
+test "moved cords are saved, and the sample is still labeled" with scenarios {
+  scenarios.run(main, autostart: false, () => {
+    first = start("--sample")
+    press(first, "{right.repeat(14)}\x1b[A>>", "P13 · blue")
+    expect quit(first) == 0
+
+    saved = file_format.decode(read_file("invented-sample.json") else panic("it was saved"))
+    was = sample.invented().cords
+    expect saved.cords == was[..14] + [was[15], was[16], was[14]]
+    second = start("--sample")
+    press(second, "\x1b[F", "P13 · blue")
+    expect screen(second).contains("INVENTED SAMPLE")
+  })
+}

@@ -224,6 +224,15 @@ test "the help and the hints give the keys for judging" {
   expect after("5", []).screen.contains("K verdicts  w report  u undo  ? keys  q quit")
 }
 
+test "the help gives the keys for moving a cord, and every hint fits" {
+  expect after("5", ["?"]).screen
+    .contains("< >  move it and its subsidiaries past its left or right neighbor")
+  expect after("5", []).screen.lines()[22..].map(line => line.trim()) == [
+    "p pendant  b subsidiary  s single  l long  e figure-eight  c color  n note",
+    "d doubt  x broken  v value  f sums  K verdicts  w report  u undo  ? keys  q quit",
+  ]
+}
+
 test "no keys break the screen" (choices: List<u8>, columns: u8, rows: u8) {
   var sitting = after("50 >2 20 30 7x", [])
   sitting.session.resize((columns / 2, rows / 4))
