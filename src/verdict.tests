@@ -1,7 +1,7 @@
-// Judges and edits at random, by keys, and compares the screens and the report with a plain model.
+// Judges, edits and moves at random, by keys, and compares the screens and the report with a model.
 // The model knows each cord by a name in its note, so it has no places to keep up to date.
 import random
-import ./khipu { Khipu }
+import ./khipu { Cord, Khipu }
 import ./reading
 import ./report
 import ./search { Match }
@@ -74,6 +74,63 @@ fn Trial.edit_cord(edit self, edit rng: random.Rng) {
       verdicts: @verdicts,
       changes: if keys.contains("new") { 2 } else { 1 },
     })
+  }
+}
+
+// Puts the cords that remain in the order that they hang. A removed one stays where it is.
+fn left_to_right(khipu: Khipu, run: [Text]) -> List<Text> {
+  var hanging = khipu.cords.map(cord => copy cord.observed.note).filter(name => run.has(name))
+  var names = List<Text>()
+  for name in run {
+    names.push(if place_of(khipu, name) is none { copy name } else { hanging.remove(0) })
+  }
+
+  names
+}
+
+// The label that's this many steps along the same row, whether or not a cord has it.
+fn label_beside(label: Str, steps: Int) -> Text {
+  start = 1 + (label.bytes.find_last_where(byte => not byte.is_digit()) else panic("it has a P"))
+  number = label[start..].to_int() else panic("it ends with a number")
+  "{label[..start]}{number + steps}"
+}
+
+// A move gives two neighbors each other's labels, and their subsidiaries' labels follow.
+fn relabeled(label: Str, one: Str, other: Str) -> Text {
+  for (from, to) in [(one, other), (other, one)] {
+    if label == from or label.starts_with("{from}s") { return "{to}{label[from.size..]}" }
+  }
+
+  copy label
+}
+
+fn Trial.move_cord(edit self, edit rng: random.Rng) {
+  before = @sitting.khipu()
+  if before.cords.is_empty() { return }
+
+  (labels, at) = (before.labels(), rng.below(before.cords.size))
+  (key, steps) = [("<", -1), (">", 1)][rng.below(2)]
+  neighbor = label_beside(labels[at], steps)
+  @sitting.app.desk.go_to_cord(at)
+  @sitting.press(key)
+  after = @sitting.khipu()
+  if not labels.has(neighbor) {
+    expect after == before and @sitting.screen.contains("no neighbor")
+    return
+  }
+
+  var expected = Map<Text, Frozen<Cord>>()
+  for place, cord in before.cords {
+    expected[relabeled(labels[place], labels[at], neighbor)] = cord
+  }
+
+  var found = Map<Text, Frozen<Cord>>()
+  for place, label in after.labels() { found[label] = after.cords[place] }
+  expect found == expected and after.labels()[@sitting.app.desk.cursor.cord] == neighbor
+
+  @history.push(Earlier { verdicts: @verdicts, changes: 1 })
+  for edit given in @verdicts {
+    given.names = given.names[..1] + left_to_right(after, given.names[1..])
   }
 }
 
@@ -188,6 +245,7 @@ test "verdicts stay with their cords through any edits, and stand just while F f
         else => trial.undo()
       }
 
+      if rng.below(2) == 0 { trial.move_cord(edit rng) }
       trial.expect_list_and_report()
       for given in trial.verdicts { states.add(trial.lines_for(given)[0]) }
     }

@@ -80,6 +80,10 @@ def check(values):
         # A cord at the left end moves every cord of every verdict.
         press(keyboard, "\x1b[H" + "A" * 20 + "X" * 19 + "r", "Value unknown: unreadable.")
         press(keyboard, "X", "Removed 1 cord.")
+
+        # The first pendant is carried through the judged sums, and then back.
+        press(keyboard, "\x1b[H" + ">" * 200 + "r", "Value unknown: unreadable.")
+        press(keyboard, "r" + "<" * 201, "This cord has no neighbor on its left")
         press(keyboard, "\x1b[H" + "D" * 200 + "x", "Value unknown: broken.")
         os.write(keyboard, b"q")
         deadline = time.monotonic() + 60
