@@ -1,6 +1,6 @@
 // The khipu that's being worked on, with the cursor and the history for undo. This module knows
 // nothing about keys or the screen.
-part desk_edits
+part desk_edits, desk_moves
 
 import ./khipu { Cluster, Cord, Khipu, Knot, Observation, Overrule, Placement, Side }
 import ./search { Match }
