@@ -257,6 +257,7 @@ proof fn rows_do_not_overlap(one: [Size], other: [Size], khipu: Khipu) {
   require is_row(one, khipu), is_row(other, khipu), other.has(one[0])
   claim one == other
 
+  // Each of them is a neighbor of the cord that the rows share.
   prove every cord in other { one.has(cord) }
 }
 
