@@ -29,6 +29,7 @@ To record 205 on a new pendant, press `p`, then `l` `5` for a long knot of five 
 |-|-|
 | Choose a cord, and a position on it | ← →, and ↑ ↓ |
 | Add a pendant or a subsidiary | `p`, `b` |
+| Move a cord past its neighbor on the left or right, with its subsidiaries | `<`, `>` |
 | Tie a single, long or figure-eight knot, or untie one | `s`, `l`, `e`, Backspace |
 | Record a color or a note | `c`, `n` |
 | Doubt a position or the whole cord | `d`, `D` |
@@ -43,7 +44,7 @@ To record 205 on a new pendant, press `p`, then `l` `5` for a long knot of five 
 A *row* is the cords that hang from one cord. Each match is only a possibility, since coincidences happen.
 
 ## Verdicts and the report
-A verdict belongs to the very cords of its sum, and follows them when their labels change. It *stands* while `F` would find the sum on exactly those cords. Otherwise it has *lapsed*, and `K` says why. It keeps its comment, and can stand again. In the list, ↑ ↓ choose a sum, `z` forgets it, and PgUp and PgDn scroll.
+A verdict belongs to the very cords of its sum, and follows them when they're moved or their labels change. It *stands* while `F` would find the sum on exactly those cords, even if you've changed their order. Otherwise it has *lapsed*, and `K` says why. It keeps its comment, and can stand again. In the list, ↑ ↓ choose a sum, `z` forgets it, and PgUp and PgDn scroll.
 
 `w` writes `khipu-report-N.txt` in the working folder, and never replaces a file. It has every cord, the kept sums that stand, and how many sums were found, kept and rejected, so that a reader can weigh coincidence.
 
@@ -52,7 +53,7 @@ Each change is saved within a moment. If that fails, or another program replaces
 
 The file is JSON, like [the sample](src/invented_sample.json). Cords are listed from left to right, each followed by its subsidiaries, and a pendant has `depth` 0. A cord's `observed` has what you saw, with its `clusters` starting from the one farthest from the main cord. Your own reading is kept apart, in `overrule`. Proposals and matches aren't saved.
 
-`verdicts` is a list apart from the cords, earliest judged first. Each names its `total` and its `run` by their places in `cords`, counting from 0, with `null` for a cord that was removed. So if you add or remove cords in another editor, correct those numbers too. An older file opens with no verdicts, but once it's been saved again, an older version of the program refuses it.
+`verdicts` is a list apart from the cords, earliest judged first. Each names its `total` and its `run` by their places in `cords`, counting from 0, with `null` for a cord that was removed. So if you add, remove or reorder cords in another editor, correct those numbers too. An older file opens with no verdicts, but once it's been saved again, an older version of the program refuses it.
 
 ## What's proved
 These hold for every khipu, in any call that returns. It isn't proved that the program never panics.
@@ -70,14 +71,16 @@ These hold for every khipu, in any call that returns. It isn't proved that the p
 
 **Editing**
 - Each edit makes the change that it names, and no other, on that cord or any other. So a color leaves the note, untying leaves the doubt, new knots leave the overrule, and an overrule leaves all that was observed.
-- An edit is refused just when there's no cord for it, no knot to untie or no verdict to change, and then nothing changes.
+- An edit is refused just when there's no cord for it, no neighbor to move past, no knot to untie or no verdict to change, and then nothing changes.
 - A new cord is bare, hangs where it was asked for, and has the cursor on its units. A cord is removed with its subsidiaries and no others. Every subsidiary has a cord to hang from.
+- A move swaps a cord with the next neighbor on that side, each with all of its subsidiaries in their order, and the cursor goes with it at the same position. No cord is added, lost or changed, and every cord still hangs from the cord that it hung from.
+- A cord that has just moved can always move back, which leaves the khipu exactly as it was, with its verdicts. Every move is one step to undo, even past a cord that's exactly alike.
 - Each change can be undone, and undo and redo bring back exactly the version before or after.
 - Moving the cursor, searching and stepping change neither the khipu nor its history, and no key edits it on the screens that show the help or every term of a sum. While a match or the judged sums are shown, or a comment is typed, no key changes anything in it but the verdicts.
 - The proof starts at the edit. That each key asks for the right edit or search, with the text that was typed, is only tested.
 
 **Verdicts**
-- Adding or removing cords leaves each verdict, with its comment, on the same cords. A removed cord's part in it never passes to another, and no other edit of a cord touches a verdict.
+- Adding, removing or moving cords leaves each verdict, with its comment, on the same cords. A run of neighbors that went from left to right still does after a move. A removed cord's part in it never passes to another, and no other edit of a cord touches a verdict.
 - Keeping or rejecting puts the verdict on the cords of the match that's shown, and leaves its comment. No sum has two verdicts. Judging, commenting and forgetting change no cord and no other verdict, and are undone like any edit.
 - A verdict counts as standing just when `F` would find a sum on exactly its cords, so that sum is exact now and has no unknown cord. Every other verdict counts as lapsed, for the first reason that applies.
 - Writing a report changes nothing on the desk, and only ever writes under a name that's free.
@@ -95,10 +98,10 @@ These hold for every khipu, in any call that returns. It isn't proved that the p
 ## What's only tested
 Besides the jobs named above:
 - The sums, badges and values on the screen are compared with a plain search, on generated khipus with damage, doubts and overrules.
-- The list and the report are compared with a model that knows each cord by name, through random verdicts, edits and undos.
+- The list and the report are compared with a model that knows each cord by name, through random verdicts, edits, moves and undos. So are the labels after a move.
 - The keys, the picture and the wording are tested, with generated input too.
 - Writing the file is tested with a failing disk, crashes, two desks at once and another program's generated changes.
-- The built program is run on 2,000 pendants with 500 verdicts, where a search or a report takes 0.2 to 0.5 s. It's also ended abruptly, and given files through symbolic links.
+- The built program is run on 2,000 pendants with 500 verdicts, where a search or a report takes 0.2 to 0.5 s, and a move about 4 ms. It's also ended abruptly, and given files through symbolic links.
 
 ## What's checked as it runs
 A file's structure is checked each time that it's opened, including that its verdicts name cords that it has, and that no sum has two. Each save compares the file with what this desk last read or wrote, and stops if they differ. After your first change, they're also compared every two seconds and on quitting. That can't see a write by another kind of program in the instant before the new file takes its place.
