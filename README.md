@@ -56,18 +56,20 @@ The file is JSON, like [the sample](src/invented_sample.json). Cords are listed 
 `verdicts` is a list apart from the cords, earliest judged first. Each names its `total` and its `run` by their places in `cords`, counting from 0, with `null` for a cord that was removed. So if you add, remove or reorder cords in another editor, correct those numbers too. An older file opens with no verdicts, but once it's been saved again, an older version of the program refuses it.
 
 ## What's proved
-These hold for every khipu, in any call that returns. It isn't proved that the program never panics.
+These hold for every khipu. It isn't proved that the program never crashes or hangs.
+
+Two jobs are only tested throughout: that each key asks for the right thing, with the text that you typed, and that the screen and the report show the results correctly, with the right labels.
 
 **Reading**
 - The proposal is the base-ten reading of the clusters, at any length, with units farthest from the main cord and an empty position as zero. There's none just when the cord is broken or unreadable, or a position comes to more than nine.
 - An overrule replaces the proposal, but a broken or unreadable cord is always unknown.
-- A cord counts as doubted just when it or one of its positions is. Showing the values and doubts, and calling knots unusual, are only tested.
+- A cord counts as doubted just when it or one of its positions is. Calling knots unusual is only tested.
 
 **Sums**
-- A match's run is made of its cord's neighbors, in order, with none skipped. No unknown cord is its total, is in its run or hangs among the neighbors that the run spans.
-- The terms that are given to the screen have their cords' current values and add up exactly to the total. They begin and end above zero, there are at least two, and the total isn't one of them.
-- A search finds every such sum in every row, or just those beside their cords if that was asked for. The matches that the desk holds are always true of the khipu as it is now.
-- The proof stops at the terms. Labeling them, writing them out, highlighting them, calling them possibilities, and listing each match once from left to right are only tested.
+- A match is one cord, its *total*, and a *run* of that cord's neighbors, in order, with none skipped. None of them is unknown.
+- The run's current values add up exactly to the total. It has at least two cords, begins and ends above zero, and never counts the total itself.
+- A search finds every such sum in every row, or just those beside their cords if that was asked for. The matches that you step through are always true of the khipu as it is now.
+- Listing each match once, from left to right, and calling it a possibility are only tested.
 
 **Editing**
 - Each edit makes the change that it names, and no other, on that cord or any other. So a color leaves the note, untying leaves the doubt, new knots leave the overrule, and an overrule leaves all that was observed.
@@ -77,23 +79,22 @@ These hold for every khipu, in any call that returns. It isn't proved that the p
 - A cord that has just moved can always move back, which leaves the khipu exactly as it was, with its verdicts. Every move is one step to undo, even past a cord that's exactly alike.
 - Each change can be undone, and undo and redo bring back exactly the version before or after.
 - Moving the cursor, searching and stepping change neither the khipu nor its history, and no key edits it on the screens that show the help or every term of a sum. While a match or the judged sums are shown, or a comment is typed, no key changes anything in it but the verdicts.
-- The proof starts at the edit. That each key asks for the right edit or search, with the text that was typed, is only tested.
 
 **Verdicts**
-- Adding, removing or moving cords leaves each verdict, with its comment, on the same cords. A run of neighbors that went from left to right still does after a move. A removed cord's part in it never passes to another, and no other edit of a cord touches a verdict.
+- Adding, removing or moving cords leaves each verdict, with its comment, on the same cords. It may still lapse. A removed cord's part in it never passes to another, and no other edit of a cord touches a verdict.
 - Keeping or rejecting puts the verdict on the cords of the match that's shown, and leaves its comment. No sum has two verdicts. Judging, commenting and forgetting change no cord and no other verdict, and are undone like any edit.
 - A verdict counts as standing just when `F` would find a sum on exactly its cords, so that sum is exact now and has no unknown cord. Every other verdict counts as lapsed, for the first reason that applies.
 - Writing a report changes nothing on the desk, and only ever writes under a name that's free.
-- The proof stops at which verdicts stand. Their order, the words and counts in the list and the report, the report's number, the verdict that a match shows, which one `m` and `z` act on, and where `o` goes are only tested.
+- That the report gives just the kept sums that stand, and counts them all correctly, is only tested. So are the order of the list, the report's number, which verdict a match shows, which one `m` and `z` act on, and where `o` goes.
 
 **Saving**
-- Every khipu reads back from its JSON exactly as it was written, with its verdicts.
-- Files are written only by an update that sees what it replaces, or under a name that's free. A rescue replaces nothing, and a change counts as saved only after an update of its own file has succeeded.
+- Turning a khipu into JSON and back gives exactly the same khipu, with its verdicts.
+- No file is replaced without being read first, and a rescue replaces none. A change counts as saved only once its own file has been written.
 - After your first change, no save succeeds without writing the file or checking that it still holds your work.
-- The check itself is only tested. So are writing that JSON, refusing to replace another program's work, saving soon and on quitting, and the word "saved" on the screen.
+- That the file then holds your khipu, and that opening it brings that khipu back, are only tested. So are noticing and sparing another program's work, saving soon and on quitting, rescuing your work when a save fails, and the word "saved" on the screen.
 
 **The sample**
-- No edit, undo or redo changes whether a khipu is marked as invented, and every screen of such a khipu asks for its label to be drawn. That the sample is so marked, and that the label can be read, are only tested.
+- No edit, undo or redo changes whether a khipu is marked as invented, and every screen of such a khipu asks for its label to be drawn. That the sample is so marked, that the label can be read, and that a report has it too are only tested.
 
 ## What's only tested
 Besides the jobs named above:
