@@ -16,6 +16,7 @@
 10. Judging and reporting change no cord, and a report replaces no file.
 11. A move adds no cord and loses none, and every cord still hangs from the cord that it hung from.
 12. Moving a cord one way and then back leaves the khipu exactly as it was.
+13. When SIGTERM or SIGHUP ends the program, every change that it accepted is in my file or a rescue, whatever state the terminal is in, so long as either can be written.
 
 ## Other rules
 - `f` finds runs that touch their cord: on its left, on its right or around it. `F` also finds runs farther away.

@@ -49,7 +49,7 @@ A verdict belongs to the very cords of its sum, and follows them when they're mo
 `w` writes `khipu-report-N.txt` in the working folder, and never replaces a file. It has every cord, the kept sums that stand, and how many sums were found, kept and rejected, so that a reader can weigh coincidence.
 
 ## The file
-Each change is saved within a moment. If that fails, or another program replaces what you saved while the desk is open, the screen says so within a few seconds. On quitting, your work then goes to `rescued-khipu-N.json` in the working folder, or is printed if that fails too.
+Each change is saved within a moment. If that fails, or another program replaces what you saved while the desk is open, the screen says so within a few seconds. On quitting, your work then goes to `rescued-khipu-N.json` in the working folder, or is printed if that fails too. SIGTERM and SIGHUP save or rescue it in the same way, even if the terminal has stopped taking output, though the program may then take ten seconds to end.
 
 The file is JSON, like [the sample](src/invented_sample.json). Cords are listed from left to right, each followed by its subsidiaries, and a pendant has `depth` 0. A cord's `observed` has what you saw, with its `clusters` starting from the one farthest from the main cord. Your own reading is kept apart, in `overrule`. Proposals and matches aren't saved.
 
@@ -102,7 +102,7 @@ Besides the jobs named above:
 - The list and the report are compared with a model that knows each cord by name, through random verdicts, edits, moves and undos. So are the labels after a move.
 - The keys, the picture and the wording are tested, with generated input too.
 - Writing the file is tested with a failing disk, crashes, two desks at once and another program's generated changes.
-- The built program is run on 2,000 pendants with 500 verdicts, where a search or a report takes 0.2 to 0.5 s, and a move about 4 ms. It's also ended abruptly, and given files through symbolic links.
+- The built program is run on 2,000 pendants with 500 verdicts, where a search or a report takes 0.2 to 0.5 s, and a move about 4 ms. It's also ended abruptly, sent signals while its terminal is stalled, and given files through symbolic links.
 
 ## What's checked as it runs
 A file's structure is checked each time that it's opened, including that its verdicts name cords that it has, and that no sum has two. Each save compares the file with what this desk last read or wrote, and stops if they differ. After your first change, they're also compared every two seconds and on quitting. That can't see a write by another kind of program in the instant before the new file takes its place.

@@ -4,11 +4,13 @@
 import cli
 import io
 import screen_io { ScreenIo }
+import system { Stdout }
 import terminal
 import extra/term_ui as ui
 import ./app { App }
 import ./file_format
 import ./khipu { Khipu }
+import ./patient_screen { Backlog, HeldOutput, PatientOutput, PatientScreen }
 import ./report
 import ./sample
 import ./storage { Storage }
@@ -32,7 +34,10 @@ const recheck_delay = 2s
 // A file is only ever written by an update, which sees what it replaces, or under a new name.
 claim never uses files except [files.read, io.update, io.save_new]
 
-type State { app: App, storage: Storage }
+// Why the last save failed, and the file that has the work instead, if one could be written.
+data Unsaved { reason: LogLine, rescue: Text? }
+
+type State { app: App, storage: Storage, unsaved: Unsaved? = none }
 
 // A change is saved soon. Between changes, a slower timer retries a save that failed, and notices
 // if the file no longer holds one that succeeded.
@@ -67,18 +72,48 @@ fn write_report(edit app: App) {
   app.notice = "The report is in {name}"
 }
 
+fn run_view(edit state: State) -> ui.Ending {
+  ui.run(
+    edit state,
+    ui.Options { uses_mouse: false },
+    (edit draft, edit provider) => with ui.View = edit provider {
+      autosave(edit draft)
+      view.show(edit draft.app)
+      if replace(edit draft.app.wants_report, false) { write_report(edit draft.app) }
+    },
+  )
+}
+
+fn save_or_rescue(edit state: State) -> Unsaved? {
+  // It prints nothing, so it never waits for the terminal. While the screen is up, nor does the
+  // log.
+  claim never uses Stdout
+  claim never uses Console
+
+  // The work goes in its own file, or else one rescue is tried.
+  claim (result is none) == (Storage.save returned _)
+  claim storage.rescue.calls.size == if result is none { 0 } else { 1 }
+
+  khipu = state.app.desk.khipu
+  state.storage.save(khipu) catch e {
+    rescue: Text? = storage.rescue(khipu.value) catch _ { none }
+    return Unsaved { reason: "{e}", rescue }
+  }
+
+  none
+}
+
 // Takes over the terminal, runs the view until it ends, and then puts the terminal back.
 fn run_on_screen(edit state: State) -> u8 {
-  (ending, received) = terminal.full_screen(time_to_stop, screen => with ScreenIo = screen.io() {
-    ui.run(
-      edit state,
-      ui.Options { uses_mouse: false },
-      (edit draft, edit provider) => with ui.View = edit provider {
-        autosave(edit draft)
-        view.show(edit draft.app)
-        if replace(edit draft.app.wants_report, false) { write_report(edit draft.app) }
-      },
-    )
+  (ending, received) = terminal.full_screen(time_to_stop, screen => with Backlog = HeldOutput {} {
+    ended = with Stdout = PatientOutput {}, ScreenIo = screen.io(), ScreenIo = PatientScreen {} {
+      run_view(edit state)
+    }
+
+    // The work is kept however the session ended, and before anything blocks on the terminal.
+    state.unsaved = as_cleanup(() => save_or_rescue(edit state))
+    patient_screen.release()
+    ended
   }) catch e {
     return io.report(1, "khipu: can't use the terminal: {e}")
   }
@@ -89,16 +124,6 @@ fn run_on_screen(edit state: State) -> u8 {
     :quit => 0
     :interrupted => 130  // as a shell reports Ctrl-C
   }
-}
-
-// Keeps work that can't go in its own file: in another file, or failing that, on the terminal.
-fn rescue(khipu: Khipu) -> u8 {
-  name = storage.rescue(khipu) catch _ {
-    Console.print(file_format.encode(khipu))
-    return io.report(1, "khipu: no other file could be written either, so your work is printed")
-  }
-
-  io.report(1, "khipu: your work is in {name} instead")
 }
 
 fn main() -> u8 {
@@ -116,12 +141,10 @@ fn main() -> u8 {
 
   var state = State { app: App.new(khipu), storage: opened }
   exit_code = run_on_screen(edit state)
+  unsaved = state.unsaved else return exit_code
+  Log.line("khipu: can't save {path.display()}: {unsaved.reason}")
+  if unsaved.rescue is some(name) { return io.report(1, "khipu: your work is in {name} instead") }
 
-  // The work is saved however the session ended.
-  state.storage.save(state.app.desk.khipu) catch e {
-    Log.line("khipu: can't save {path.display()}: {e}")
-    return rescue(state.app.desk.khipu.value)
-  }
-
-  exit_code
+  Console.print(file_format.encode(state.app.desk.khipu.value))
+  io.report(1, "khipu: no other file could be written either, so your work is printed")
 }

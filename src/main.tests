@@ -63,6 +63,23 @@ test "the last key is saved however the session ends" with scenarios {
   })
 }
 
+test "a signal doesn't cut a slow save short" with scenarios {
+  scenarios.run(main, autostart: false, () => {
+    desk = start("k.json")
+    is_replaced = each(false, true)
+    if is_replaced { write_file("k.json", "someone else's") }
+    scenarios.set_disk_fault(:slow(100ms))
+
+    // The signal comes before or during the timer's save, or during the one on quitting.
+    desk.type_text(each("pl5", "pl5q"))
+    scenarios.wait(50ms + 100ms * each(0..5))
+    desk.signal(:term)
+    expect desk.wait_for_exit(10s) is not none
+    expect holds(if is_replaced { "rescued-khipu-1.json" } else { "k.json" }, "5")
+    expect read_file("rescued-khipu-2.json") is none
+  })
+}
+
 test "only looking writes nothing" with scenarios {
   scenarios.run(main, autostart: false, () => {
     write_file("terse.json", `{"khipu":{}}`)
