@@ -48,5 +48,11 @@ pub fn Sitting.panel(self) -> List<Text> {
   })
 }
 
+// What's shown in place of the first row of hints for transcribing, or "" if they're there.
+pub fn Sitting.notice(self) -> Text {
+  row = @screen.lines().last_items(2)[0]
+  if row.starts_with("p pendant") { "" } else { copy row }
+}
+
 pub fn Sitting.khipu(self) -> Khipu { @app.desk.khipu.value }
 pub fn Sitting.first(self) -> Observation { @app.desk.khipu.cords[0].observed }

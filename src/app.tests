@@ -1,0 +1,25 @@
+// What the screen says when a verdict, a comment or a forgetting is undone or redone.
+import ./sitting { after, escape, up }
+
+test "undoing and redoing a verdict, a comment and a forgetting each say so" {
+  entered = ["p{up}sssss", "p{up}ss", "p{up}sss"].join("")
+  var sitting = after("", [entered, "fkma comment\r", escape])
+  for (key, said) in [
+    ("u", "A comment was undone: P1 = P2 + P3"),
+    ("u", "A verdict was undone: P1 = P2 + P3"),
+    ("u", ""),
+    ("U", ""),
+    ("U", "A verdict was redone: P1 = P2 + P3"),
+    ("U", "A comment was redone: P1 = P2 + P3"),
+    (up, ""),
+  ] {
+    sitting.press(key)
+    expect sitting.notice() == said
+  }
+
+  for keys in ["Kz", escape, "u"] { sitting.press(keys) }
+  expect sitting.notice() == "A forgetting was undone: P1 = P2 + P3"
+  sitting.press("K")
+  expect sitting.panel()
+    == ["▶ kept · stands", "P1 = P2 + P3", "50 = 20 + 30", "Comment: a comment"]
+}
