@@ -46,11 +46,23 @@ pub fn App.remove_cord(edit self) {
   }
 }
 
+// The verdicts differ in more than where their cords hang.
+spec fn is_rejudged(was: Khipu, now: Khipu) -> Bool {
+  was.verdicts.size != now.verdicts.size or any at, given in was.verdicts {
+    given.decision != now.verdicts[at].decision or given.comment != now.verdicts[at].comment
+  }
+}
+
 pub fn App.undo(edit self) {
+  // No verdict or comment comes or goes without a notice.
+  claim if is_rejudged(old @desk.khipu.value, @desk.khipu.value) { not @notice.is_empty() }
+
   @desk.undo() catch refusal { @notice = refusal.message }
 }
 
 pub fn App.redo(edit self) {
+  claim if is_rejudged(old @desk.khipu.value, @desk.khipu.value) { not @notice.is_empty() }
+
   @desk.redo() catch refusal { @notice = refusal.message }
 }
 

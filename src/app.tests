@@ -1,5 +1,5 @@
 // What the screen says when a verdict, a comment or a forgetting is undone or redone.
-import ./sitting { after, escape, up }
+import ./sitting { after, escape, right, up }
 
 test "undoing and redoing a verdict, a comment and a forgetting each say so" {
   entered = ["p{up}sssss", "p{up}ss", "p{up}sss"].join("")
@@ -22,4 +22,19 @@ test "undoing and redoing a verdict, a comment and a forgetting each say so" {
   sitting.press("K")
   expect sitting.panel()
     == ["▶ kept · stands", "P1 = P2 + P3", "50 = 20 + 30", "Comment: a comment"]
+}
+
+test "only the sum is cut short" {
+  sitting = after("400" + " 10".repeat(40), ["fkz", escape, "u"])
+  expect sitting.notice()
+    == "A forgetting was undone: P1 = P2 + P3 + P4 + P5 + P6 + P7 + P8 + P9 + P10 + P11…"
+}
+
+// Swapping P3 and P4 leaves the cords as they were, and changes only the verdict's places.
+test "undoing an edit that a verdict follows says nothing of it" {
+  var sitting = after("50 20 30 30", ["fk", escape, right.repeat(2), each(">", "X", "A", "x")])
+  for key in ["u", "U"] {
+    sitting.press(key)
+    expect sitting.notice() == ""
+  }
 }

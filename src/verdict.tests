@@ -11,8 +11,9 @@ import ./sketch { sketch }
 // `names` has the total, and then the run.
 data ModelVerdict { names: List<Text>, decision: Text, comment: Text = "" }
 
-// `changes` is how many times u has to be pressed to get back to these verdicts.
-data Earlier { verdicts: List<ModelVerdict>, changes: Size }
+// `changes` is how many times u has to be pressed to get back to these verdicts. If the change was
+// a judgment, `judgment` has its kind and the names in its sum.
+data Earlier { verdicts: List<ModelVerdict>, changes: Size, judgment: (Text, List<Text>)? = none }
 
 data Trial {
   sitting: Sitting,
@@ -158,7 +159,15 @@ fn Trial.judge(edit self, edit rng: random.Rng) {
   shown: Text = if @judged(found[place]) is some(at) { @verdicts[at].decision } else { "unjudged" }
   expect @sitting.screen.contains("Possible sum {place + 1} of {found.size} · {shown} ·")
   @sitting.press(escape)
-  if @verdicts != before { @history.push(Earlier { verdicts: before, changes: 1 }) }
+  if @verdicts == before { return }
+
+  kind: Text = match key {
+    "m" => "comment"
+    "z" => "forgetting"
+    else => "verdict"
+  }
+
+  @history.push(Earlier { verdicts: before, changes: 1, judgment: (kind, found[place]) })
 }
 
 fn Trial.forget_in_list(edit self, edit rng: random.Rng) {
@@ -168,17 +177,39 @@ fn Trial.forget_in_list(edit self, edit rng: random.Rng) {
   place = rng.below(listed.size)
   @sitting.press("K" + down.repeat(place) + "z")
   @sitting.press(escape)
-  @history.push(Earlier { verdicts: @verdicts, changes: 1 })
+  @history.push(Earlier {
+    verdicts: @verdicts,
+    changes: 1,
+    judgment: ("forgetting", listed[place].names),
+  })
+
   @verdicts.retain(given => given.names != listed[place].names)
 }
 
+// Undoes, redoes and undoes again. Each time, the screen speaks just if it was a judgment.
 fn Trial.undo(edit self) {
   earlier = @history.pop() else return
-  @sitting.press("u".repeat(earlier.changes))
+  for (key, done) in [("u", "undone"), ("U", "redone"), ("u", "undone")] {
+    for _ in 0..earlier.changes {
+      @sitting.press(key)
+      expect @sitting.notice() == match earlier.judgment {
+        some((kind, names)) => "A {kind} was {done}: {@labeled(names)}"
+        none => ""
+      }
+    }
+  }
+
   @verdicts = earlier.verdicts
 }
 
 fn equation(terms: [Text]) -> Text { "{terms[0]} = {terms[1..].join(" + ")}" }
+
+fn Trial.labeled(self, names: [Text]) -> Text {
+  khipu = @sitting.khipu()
+  equation(
+    names.map(name => place_of(khipu, name).map(at => copy khipu.labels()[at]) else "removed")
+  )
+}
 
 fn Trial.lines_for(self, given: ModelVerdict) -> List<Text> {
   khipu = @sitting.khipu()
@@ -194,8 +225,7 @@ fn Trial.lines_for(self, given: ModelVerdict) -> List<Text> {
     "lapsed: no longer a sum"
   }
 
-  labels = places.map(place => place.map(at => copy khipu.labels()[at]) else "removed")
-  var lines: List<Text> = ["{given.decision} · {state}", equation(labels)]
+  var lines: List<Text> = ["{given.decision} · {state}", @labeled(given.names)]
   if state == "stands" { lines.push(equation(values)) }
   if not given.comment.is_empty() { lines.push("Comment: {given.comment}") }
   lines
