@@ -17,6 +17,7 @@
 11. A move adds no cord and loses none, and every cord still hangs from the cord that it hung from.
 12. Moving a cord one way and then back leaves the khipu exactly as it was.
 13. When SIGTERM or SIGHUP ends the program, every change that it accepted is in my file or a rescue, whatever state the terminal is in, so long as either can be written.
+14. Undo and redo never give or take a verdict or a comment without saying so.
 
 ## Other rules
 - `f` finds runs that touch their cord: on its left, on its right or around it. `F` also finds runs farther away.
@@ -34,6 +35,7 @@
 - A verdict belongs to a sum's total and to every cord of its run, zeros included, whichever search found it. Both searches list every match in the same order, whatever its verdict.
 - The order of a run's cords is no part of a verdict, so swapping two of them leaves it standing if `F` still finds the sum. It lapses if a move puts another cord into the run, or one of its zeros at an end. A run is listed from left to right as it hangs now, and "removed" keeps its place in it.
 - `k` and `j` replace each other and leave the comment. `m` and `z` are refused on a sum with no verdict. Each verdict, comment or forgetting is one change to undo, and repeating a verdict is none.
+- When `u` or `U` undoes or redoes a verdict, a comment or a forgetting, the screen says which until the next key, with the sum's labels as `K` gives them. Only the sum is cut short to fit. Undoing any other edit says nothing of verdicts, even if one then lapses or stands again.
 - `o` looks only among the matches of the search that's open, and stays put if the one that's shown is the last to judge.
 - A judged sum stands while `F` would find it on exactly its cords. Otherwise it has lapsed, for the first reason that applies: "a cord was removed", "a cord is unknown" (one of its own), "no longer a sum". It keeps its verdict and comment, and can stand again. Only undo brings back a removed cord.
 - A match shows three rows of its comment. Enter, `K` and the report show all of it.

@@ -83,6 +83,7 @@ Two jobs are only tested throughout: that each key asks for the right thing, wit
 **Verdicts**
 - Adding, removing or moving cords leaves each verdict, with its comment, on the same cords. It may still lapse. A removed cord's part in it never passes to another, and no other edit of a cord touches a verdict.
 - Keeping or rejecting puts the verdict on the cords of the match that's shown, and leaves its comment. No sum has two verdicts. Judging, commenting and forgetting change no cord and no other verdict, and are undone like any edit.
+- An undo or a redo that gives or takes a verdict, or changes its decision or its comment, leaves a notice. What the notice says is only tested, and so is that other edits leave none.
 - A verdict counts as standing just when `F` would find a sum on exactly its cords, so that sum is exact now and has no unknown cord. Every other verdict counts as lapsed, for the first reason that applies.
 - Writing a report changes nothing on the desk, and only ever writes under a name that's free.
 - That the report gives just the kept sums that stand, and counts them all correctly, is only tested. So are the order of the list, the report's number, which verdict a match shows, which one `m` and `z` act on, and where `o` goes.
@@ -99,7 +100,7 @@ Two jobs are only tested throughout: that each key asks for the right thing, wit
 ## What's only tested
 Besides the jobs named above:
 - The sums, badges and values on the screen are compared with a plain search, on generated khipus with damage, doubts and overrules.
-- The list and the report are compared with a model that knows each cord by name, through random verdicts, edits, moves and undos. So are the labels after a move.
+- The list and the report are compared with a model that knows each cord by name, through random verdicts, edits, moves and undos. So are the labels after a move, and what undo and redo say.
 - The keys, the picture and the wording are tested, with generated input too.
 - Writing the file is tested with a failing disk, crashes, two desks at once and another program's generated changes.
 - The built program is run on 2,000 pendants with 500 verdicts, where a search or a report takes 0.2 to 0.5 s, and a move about 4 ms. It's also ended abruptly, sent signals while its terminal is stalled, and given files through symbolic links.

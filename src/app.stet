@@ -5,7 +5,8 @@ import ./khipu { Khipu }
 import ./reading
 import ./search
 import ./sums { Reach }
-import ./verdict { Decision }
+import ./verdict { Decision, SumCords }
+import ./wording
 
 pub type Mode =
   | browsing
@@ -57,13 +58,63 @@ pub fn App.undo(edit self) {
   // No verdict or comment comes or goes without a notice.
   claim if is_rejudged(old @desk.khipu.value, @desk.khipu.value) { not @notice.is_empty() }
 
-  @desk.undo() catch refusal { @notice = refusal.message }
+  later = @desk.khipu
+  @desk.undo() catch refusal {
+    @notice = refusal.message
+    return
+  }
+
+  @announce(judgment_between(@desk.khipu.value, later.value), "undone")
 }
 
 pub fn App.redo(edit self) {
   claim if is_rejudged(old @desk.khipu.value, @desk.khipu.value) { not @notice.is_empty() }
 
-  @desk.redo() catch refusal { @notice = refusal.message }
+  earlier = @desk.khipu
+  @desk.redo() catch refusal {
+    @notice = refusal.message
+    return
+  }
+
+  @announce(judgment_between(earlier.value, @desk.khipu.value), "redone")
+}
+
+// One step of the history that judged a sum.
+data JudgedStep { kind: JudgmentKind, cords: SumCords }
+type JudgmentKind = verdict | comment | forgetting
+
+// Takes two versions that are one step apart. Other edits may move a verdict's cords, but they
+// leave its decision, its comment and its place in the list.
+fn judgment_between(earlier: Khipu, later: Khipu) -> JudgedStep? {
+  claim (result is not none) == is_rejudged(earlier, later)
+
+  (was, now) = (earlier.verdicts, later.verdicts)
+  if now.size > was.size {
+    return JudgedStep { kind: :verdict, cords: now[was.size].cords }
+  }
+
+  if now.size < was.size {
+    var at = 0
+    while at < now.size and now[at] == was[at] { at += 1 }
+    return JudgedStep { kind: :forgetting, cords: was[at].cords }
+  }
+
+  for at, given in was {
+    if given.decision != now[at].decision {
+      return JudgedStep { kind: :verdict, cords: given.cords }
+    }
+
+    if given.comment != now[at].comment { return JudgedStep { kind: :comment, cords: given.cords } }
+  }
+
+  none
+}
+
+// The picture doesn't show verdicts. The sum comes last, since a long notice loses its end.
+fn App.announce(edit self, step: JudgedStep?, done: Str) {
+  judged = step else return
+  sum = wording.labeled_sum(judged.cords, @desk.khipu.labels())
+  @notice = "A {judged.kind.name} was {done}: {sum}"
 }
 
 pub fn App.find_sums(edit self, reach: Reach) {
