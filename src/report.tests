@@ -1,6 +1,6 @@
 import ./khipu { Cluster, Observation }
 import ./sample
-import ./sitting { Sitting, after, judged_twice, right }
+import ./sitting { Sitting, after, escape, judged_twice, right, up }
 import ./sketch { sketch }
 import ./verdict { SumCords }
 
@@ -77,6 +77,31 @@ test "a cord has one line with all of its marks, and a damaged one no value" {
   })
 
   expect text(odd).lines().filter(line => line.starts_with("P")) == ["P1    red\u{fffd}P2  2"]
+}
+
+fn Sitting.report(self) -> List<Text> {
+  text(@khipu()).lines().map(line => line.words().list().join(" "))
+}
+
+test "an unusually knotted cord is marked, in its row and under its sum" {
+  var sitting = after("", ["p{up}l5D", "p{up}ss", "p{up}sss", "Fk", escape])
+  for marks in ["doubted, unusually knotted", "doubted, overruled"] {
+    expect sitting.report()[4..7] == [
+      "P1 color not recorded 50 {marks}",
+      "P2 color not recorded 20",
+      "P3 color not recorded 30",
+    ]
+    expect sitting.report().has("It rests on P1 ({marks}).")
+    sitting.press("v50\r")
+  }
+}
+
+test "a cord with too many knots at a position has that as its reason, unless it's damaged" {
+  var sitting = after("", ["p" + "s".repeat(10)])
+  expect sitting.report()[4]
+    == "P1 color not recorded unknown a position comes to more than nine, unusually knotted"
+  sitting.press("x")
+  expect sitting.report()[4] == "P1 color not recorded unknown broken, unusually knotted"
 }
 
 test "nothing is cut short" {
