@@ -1,4 +1,4 @@
-import ./khipu { Cluster, Observation }
+import ./khipu { Cluster, Observation, Overrule }
 import ./sample
 import ./sitting { Sitting, after, escape, judged_twice, right, up }
 import ./sketch { sketch }
@@ -102,6 +102,48 @@ test "a cord with too many knots at a position has that as its reason, unless it
     == "P1 color not recorded unknown a position comes to more than nine, unusually knotted"
   sitting.press("x")
   expect sitting.report()[4] == "P1 color not recorded unknown broken, unusually knotted"
+}
+
+// The reason and the cautions in a line such as "Value unknown: broken and unreadable (doubted)."
+fn warnings_in(line: Str) -> List<Text> {
+  var warnings = List<Text>()
+  (before, aside) = line.cut('(')
+  if before.strip_prefix("Value unknown: ") is some(reason) {
+    for part in reason.cut('.').0.trim().split_text(" and ") { warnings.push(copy part) }
+  }
+
+  if aside is some(rest) {
+    for part in rest.cut(')').0.split_text(", ") { warnings.push(copy part) }
+  }
+
+  warnings
+}
+
+test "a cord's row has every warning that the screen gives, in the same order" (
+  seen: Observation,
+  overrule: Overrule?,
+) {
+  var khipu = sketch("0")
+  khipu.observe(0, Observation { ..seen, color: "red" })
+  khipu.overrule(0, overrule)
+  sitting = Sitting.new(khipu, columns: 1000)
+
+  // The screen calls an overrule "Your value".
+  var warnings = warnings_in(sitting.panel()[0])
+  if overrule is not none { warnings.push("overruled") }
+  expect sitting.report()[4].words().list()[3..].join(" ") == warnings.join(", ")
+}
+
+test "a kept sum rests on the same cords in the report as on the screen" {
+  var sitting = after("50 20 30", [right.repeat(each(0..3))])
+  digit = ["5", "2", "3"][sitting.app.desk.cursor.cord]
+  for keys in ["{up}Il{digit}", "D", "d", "v{digit}0\r"] {
+    if each(false, true) { sitting.press(keys) }
+  }
+
+  sitting.press("FkK")
+  expect sitting.panel()[0] == "▶ kept · stands"
+  expect sitting.report()[9..].split_where(line => line.is_empty())[0] == sitting.panel()[1..]
 }
 
 test "nothing is cut short" {
