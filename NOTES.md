@@ -18,6 +18,7 @@
 12. Moving a cord one way and then back leaves the khipu exactly as it was.
 13. When SIGTERM or SIGHUP ends the program, every change that it accepted is in my file or a rescue, whatever state the terminal is in, so long as either can be written.
 14. Undo and redo never give or take a verdict or a comment without saying so.
+15. The report never makes a cord's value or a kept sum look surer than the screen does.
 
 ## Other rules
 - `f` finds runs that touch their cord: on its left, on its right or around it. `F` also finds runs farther away.
@@ -43,6 +44,7 @@
 - A sum keeps its place in "earliest judged first" when its verdict or comment changes. One that's forgotten and judged again goes last.
 - `w` writes `khipu-report-N.txt` in the working folder, with the lowest N from 1 that's free. It isn't a change to the khipu, and if it fails, work goes on.
 - The report cuts nothing short. It has the title and any invented label, every cord, the kept sums that stand, how many of `F`'s sums are kept, rejected and unjudged, and how many verdicts have lapsed.
+- In the report, a cord's marks begin with the reason that the screen gives for an unknown value: "broken", "unreadable" or "a position comes to more than nine". Then come "doubted", "unusually knotted" and "overruled", which are also given under each kept sum that rests on the cord. As on the screen, an overruled cord isn't called unusual.
 - Labels such as P2s1 follow from where a cord hangs, so adding or removing a cord renumbers those after it, and a move renumbers the two cords and their subsidiaries.
 - Undo goes back to the start of the session, and isn't saved. Nor is text that hasn't been accepted with Enter.
 - Esc and a key that arrives within 50 ms of it are read as Alt and that key, so they don't cancel.

@@ -46,7 +46,7 @@ A *row* is the cords that hang from one cord. Each match is only a possibility, 
 ## Verdicts and the report
 A verdict belongs to the very cords of its sum, and follows them when they're moved or their labels change. It *stands* while `F` would find the sum on exactly those cords, even if you've changed their order. Otherwise it has *lapsed*, and `K` says why. It keeps its comment, and can stand again. In the list, ↑ ↓ choose a sum, `z` forgets it, and PgUp and PgDn scroll.
 
-`w` writes `khipu-report-N.txt` in the working folder, and never replaces a file. It has every cord, the kept sums that stand, and how many sums were found, kept and rejected, so that a reader can weigh coincidence.
+`w` writes `khipu-report-N.txt` in the working folder, and never replaces a file. It has every cord, the kept sums that stand, and how many sums were found, kept and rejected, so that a reader can weigh coincidence. Cords and sums carry the same warnings there as on the screen.
 
 ## The file
 Each change is saved within a moment. If that fails, or another program replaces what you saved while the desk is open, the screen says so within a few seconds. On quitting, your work then goes to `rescued-khipu-N.json` in the working folder, or is printed if that fails too. SIGTERM and SIGHUP save or rescue it in the same way, even if the terminal has stopped taking output, though the program may then take ten seconds to end.
@@ -101,6 +101,7 @@ Two jobs are only tested throughout: that each key asks for the right thing, wit
 Besides the jobs named above:
 - The sums, badges and values on the screen are compared with a plain search, on generated khipus with damage, doubts and overrules.
 - The list and the report are compared with a model that knows each cord by name, through random verdicts, edits, moves and undos. So are the labels after a move, and what undo and redo say.
+- The report's warnings are compared with the screen's, on generated cords.
 - The keys, the picture and the wording are tested, with generated input too.
 - Writing the file is tested with a failing disk, crashes, two desks at once and another program's generated changes.
 - The built program is run on 2,000 pendants with 500 verdicts, where a search or a report takes 0.2 to 0.5 s, and a move about 4 ms. It's also ended abruptly, sent signals while its terminal is stalled, and given files through symbolic links.

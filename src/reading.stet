@@ -83,6 +83,11 @@ pub fn value(cord: Cord) -> Nat? {
   }
 }
 
+// The cord is unknown only because the knots at one of its positions come to more than nine.
+pub fn is_overfull(cord: Cord) -> Bool {
+  cord.overrule is none and not is_damaged(cord.observed) and propose(cord.observed) is none
+}
+
 // By the usual convention, units are one long or figure-eight knot, and higher places are single
 // knots. A cord that departs from it may hold two numbers, or no number at all.
 fn is_conventional(position: Size, knots: [Knot]) -> Bool {

@@ -1,12 +1,10 @@
 // Describes the khipu and its kept sums in plain text, for a paper. Nothing in it is cut short.
 import unicode
 import ./khipu { Cord, Khipu }
-import ./reading { Caveat }
+import ./reading
 import ./review { Review, Standing }
 import ./search
 import ./wording
-
-const reported_caveats: List<Caveat> = [:doubted, :overruled]
 
 pub fn text(khipu: Khipu) -> Text {
   (labels, reviewed) = (khipu.labels(), review.of(khipu))
@@ -37,9 +35,10 @@ fn cord_table(khipu: Khipu, labels: [Text]) -> Text {
 
 fn marks(cord: Cord) -> Text {
   var words = List<Text>()
+  if reading.is_overfull(cord) { words.push(wording.overfull_reason) }
   if cord.observed.is_broken { words.push("broken") }
   if cord.observed.is_unreadable { words.push("unreadable") }
-  caveats = wording.caveat_words(cord, reported_caveats)
+  caveats = wording.caveat_words(cord)
   if not caveats.is_empty() { words.push(caveats) }
   words.join(", ")
 }
@@ -51,7 +50,7 @@ fn kept_sums(khipu: Khipu, labels: [Text], kept: [Standing]) -> Text {
   for entry in kept {
     given = khipu.verdicts[entry.index]
     section.add("{wording.labeled_sum(given.cords, labels)}\n  {wording.arithmetic(entry.found)}\n")
-    if wording.weak_cords(khipu, entry.found, labels, reported_caveats) is some(cords) {
+    if wording.weak_cords(khipu, entry.found, labels) is some(cords) {
       section.add("  It rests on {cords}.\n")
     }
 

@@ -76,7 +76,8 @@ test "a cord has one line with all of its marks, and a damaged one no value" {
     clusters: [Cluster { knots: [:single, :single] }],
   })
 
-  expect text(odd).lines().filter(line => line.starts_with("P")) == ["P1    red\u{fffd}P2  2"]
+  expect text(odd).lines().filter(line => line.starts_with("P"))
+    == ["P1    red\u{fffd}P2  2      unusually knotted"]
 }
 
 fn Sitting.report(self) -> List<Text> {

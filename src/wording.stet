@@ -1,9 +1,11 @@
 // Describes cords, their readings and their sums in words.
 import ./khipu { Cluster, Cord, Khipu, Knot, Observation }
 import ./picture
-import ./reading { Caveat }
+import ./reading
 import ./search { Match }
 import ./verdict { SumCords, Verdict }
+
+pub const overfull_reason = "a position comes to more than nine"
 
 pub fn title(khipu: Khipu) -> Str {
   if khipu.title.is_empty() { "Untitled khipu" } else { khipu.title }
@@ -29,7 +31,7 @@ pub fn value(cord: Cord) -> Text {
 
   match (cord.overrule, reading.propose(cord.observed)) {
     (none, some(proposed)) => "Proposed value {proposed}{aside}{working(cord.observed)}"
-    (none, none) => "Value unknown: a position comes to more than nine{aside}."
+    (none, none) => "Value unknown: {overfull_reason}{aside}."
     (some(overrule), proposal) => {
       yours = if overrule is :number(digits) { copy digits } else { "unknown" }
       instead = if proposal is some(proposed) { "{proposed}" } else { "no value" }
@@ -83,19 +85,14 @@ pub fn arithmetic(found: Match) -> Text {
   "{found.total().value} = {found.addends().map(term => "{term.value}").join(" + ")}"
 }
 
-pub fn caveat_words(cord: Cord, among: [Caveat] = Caveat.all) -> Text {
-  reading.caveats(cord).filter(caveat => among.has(caveat)).map(caveat => caveat.text).join(", ")
+pub fn caveat_words(cord: Cord) -> Text {
+  reading.caveats(cord).map(caveat => caveat.text).join(", ")
 }
 
 // Names the match's cords whose values are less to be trusted, if it has any.
-pub fn weak_cords(
-  khipu: Khipu,
-  found: Match,
-  labels: [Text],
-  among: [Caveat] = Caveat.all,
-) -> Text? {
+pub fn weak_cords(khipu: Khipu, found: Match, labels: [Text]) -> Text? {
   weak = ([found.total()] + found.addends()).filter_map(term => {
-    words = caveat_words(khipu.cords[term.cord].value, among)
+    words = caveat_words(khipu.cords[term.cord].value)
     if words.is_empty() { none } else { "{labels[term.cord]} ({words})" }
   })
 
