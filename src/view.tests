@@ -1,5 +1,6 @@
 import ./desk { Edit }
 import ./khipu { Cluster, Khipu, Observation }
+import ./report
 import ./sample
 import ./sitting { Sitting, after, down, escape, left, right, up }
 import ./sketch { sketch }
@@ -100,6 +101,24 @@ test "an answer that isn't a number stays to be corrected" {
 
 test "a long knot can have more than nine turns" {
   expect after("", ["plt12\r"]).first().clusters == [Cluster { knots: [:long(12)] }]
+}
+
+test "1 and 2 at the question of turns are twelve, and one step to undo" {
+  var sitting = after("", ["pl12\r"])
+  expect sitting.first().clusters == [Cluster { knots: [:long(12)] }]
+  expect sitting.screen.contains("Value unknown: a position comes to more than nine.")
+  expect report.text(sitting.khipu()).contains("unknown  a position comes to more than nine\n")
+  sitting.press("u")
+  expect sitting.khipu() == sketch("0")
+}
+
+test "one turn is refused, and stays to be corrected" {
+  var sitting = after("5", ["l1\r"])
+  expect sitting.screen.contains("can't be used") and sitting.panel()[0] == "1"
+  sitting.press(escape)
+  expect sitting.khipu() == sketch("5")
+  sitting.press("lt")
+  expect sitting.app.mode is :typing(:turns) and sitting.app.draft == ""
 }
 
 test "a search steps through its matches, with their arithmetic" {
