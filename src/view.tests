@@ -112,6 +112,21 @@ test "1 and 2 at the question of turns are twelve, and one step to undo" {
   expect sitting.khipu() == sketch("0")
 }
 
+// A number that begins with 2 to 9 is tied at its first digit, so a longer one needs t.
+test "a long knot has just the turns that were typed" {
+  turns = each(2..130)
+  needs_t = 20 <= turns < 100
+  keys = "l{if needs_t or each(false, true) { "t" } else { "" }}{turns}"
+  var sitting = after("0", [keys])
+  if keys.size > 2 {
+    expect sitting.khipu() == sketch("0") and sitting.panel()[0] == "{turns}"
+    sitting.press("\r")
+  }
+
+  expect sitting.first().clusters == [Cluster { knots: [:long(turns)] }]
+  expect sitting.app.mode is :browsing
+}
+
 test "one turn is refused, and stays to be corrected" {
   var sitting = after("5", ["l1\r"])
   expect sitting.screen.contains("can't be used") and sitting.panel()[0] == "1"
