@@ -25,6 +25,8 @@ Build it with `stet release`. It's laid out for 80 by 24 or more, with Unicode.
 
 To record 205 on a new pendant, press `p`, then `l` `5` for a long knot of five turns, then ↑ ↑ and `s` `s` for two single knots in the hundreds. `?` lists every key and mark.
 
+After `l`, the keys `2` to `9` tie that many turns at once. `1` opens a field with the 1 already typed, so `l` `1` `2` Enter ties twelve. For twenty or more, press `t` first, and then type the number and Enter. One turn is refused.
+
 | To | Press |
 |-|-|
 | Choose a cord, and a position on it | ← →, and ↑ ↓ |

@@ -195,9 +195,15 @@ fn welcome() {
 
 fn choose_turns(edit app: App) {
   ui.panel("Long knot", height: panel_height, () => ui.text("How many turns does it have?"))
-  footer(app, "2-9 turns  t type a larger number", "Esc cancel")
+  footer(app, "2-9 turns  t type a larger number  1 begin typing 10 to 19", "Esc cancel")
   for turns in 2..=9 {
     if is_typed(Char(u8('0' + turns))) { app.apply(:mark(:tie(:long(turns)))) }
+  }
+
+  // No long knot has one turn, so a 1 can only begin a larger number.
+  if is_typed('1') {
+    app.ask(:typing(:turns))
+    app.draft = "1"
   }
 
   if is_typed('t') { app.ask(:typing(:turns)) }

@@ -109,7 +109,7 @@ test "1 and 2 at the question of turns are twelve, and one step to undo" {
   expect sitting.screen.contains("Value unknown: a position comes to more than nine.")
   expect report.text(sitting.khipu()).contains("unknown  a position comes to more than nine\n")
   sitting.press("u")
-  expect sitting.khipu() == sketch("0")
+  expect sitting.khipu() == after("", ["p"]).khipu()
 }
 
 // A number that begins with 2 to 9 is tied at its first digit, so a longer one needs t.
