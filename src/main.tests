@@ -6,11 +6,13 @@ import server/scenarios {
 import ./sitting { escape, judged_twice, right }
 import ./sketch { sketch }
 
-fn screen(desk: HostProcess) -> Text {
+fn frame(desk: HostProcess) -> tui.Frame {
   var pane = tui.Pane.new(80, 24, 0)
   _ = pane.push(desk.terminal_output().bytes)
-  pane.frame(0).text()
+  pane.frame(0)
 }
+
+fn screen(desk: HostProcess) -> Text { frame(desk).text() }
 
 // Types the keys, and waits for the screen to show the text.
 fn press(desk: HostProcess, keys: Str, expected: Str) {
@@ -413,5 +415,22 @@ test "moved cords are saved, and the sample is still labeled" with scenarios {
     second = start("--sample")
     press(second, "\x1b[F", "P13 · blue")
     expect screen(second).contains("INVENTED SAMPLE")
+  })
+}
+
+// What's drawn in the color of its own background.
+fn unseen(desk: HostProcess) -> List<tui.Run> {
+  frame(desk).runs().flat_map(row => row.filter(run => {
+    not run.text.is_blank()
+      and run.style.color is not :usual
+      and run.style.color == run.style.background
+  }))
+}
+
+test "black cords can be seen on a terminal of 16 colors" with scenarios {
+  scenarios.run(main, autostart: false, () => {
+    desk = start("TERM={each("xterm", "screen", "linux")} k.json")
+    press(desk, "pckbckCk", "saved")
+    expect screen(desk).contains("P1s1 · black") and unseen(desk) == []
   })
 }
