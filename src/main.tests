@@ -3,6 +3,7 @@ import extra/tui
 import server/scenarios {
   HostProcess, becomes_true, read_file, remove_file, run_command, start_command, write_file,
 }
+import ./palette { Dye }
 import ./sitting { escape, judged_twice, right }
 import ./sketch { sketch }
 
@@ -418,13 +419,16 @@ test "moved cords are saved, and the sample is still labeled" with scenarios {
   })
 }
 
-// What's drawn in the color of its own background.
+// The terminal's usual background may be black or white.
+fn blends_in(style: tui.Style) -> Bool {
+  if style.background is not :usual { return style.color == style.background }
+  style.color is :black | :white | :numbered(0 | 7 | 15)
+}
+
 fn unseen(desk: HostProcess) -> List<tui.Run> {
-  frame(desk).runs().flat_map(row => row.filter(run => {
-    not run.text.is_blank()
-      and run.style.color is not :usual
-      and run.style.color == run.style.background
-  }))
+  frame(desk)
+    .runs()
+    .flat_map(row => row.filter(run => not run.text.is_blank() and blends_in(run.style)))
 }
 
 test "black cords can be seen on a terminal of 16 colors" with scenarios {
@@ -432,5 +436,39 @@ test "black cords can be seen on a terminal of 16 colors" with scenarios {
     desk = start("TERM={each("xterm", "screen", "linux")} k.json")
     press(desk, "pckbckCk", "saved")
     expect screen(desk).contains("P1s1 · black") and unseen(desk) == []
+  })
+}
+
+test "with 16 colors, nothing blends in, whatever the cords' color" with scenarios {
+  scenarios.run(main, autostart: false, () => {
+    write_file("k.json", file_format.encode(sketch("50 >1 >>2x 20? 30")))
+    desk = start("TERM=xterm k.json")
+    for color in Dye.all.map(dye => copy dye.title) + ["black/white", "White / BLACK", "AB"] {
+      typed = "t\x15{color}\r"
+      press(desk, "\x1b[HC{typed}" + "c{typed}{right}".repeat(5), "P3 · {color} ")
+      for (keys, shown) in [("", "Proposed value"), ("f", "Possible sum"), ("c", "██ black")] {
+        press(desk, keys, shown)
+        expect unseen(desk) == []
+        go_back(desk)
+      }
+    }
+  })
+}
+
+test "with 256 colors or none, black is drawn as it is" with scenarios {
+  scenarios.run(main, autostart: false, () => {
+    (setting, cord, swatch) = each(
+      (
+        "TERM=xterm-256color",
+        tui.Style { color: :numbered(16), background: :numbered(237) },
+        tui.Style { color: :numbered(16) },
+      ),
+      ("NO_COLOR=1", tui.Style {}, tui.Style {}),
+    )
+    desk = start("{setting} k.json")
+    press(desk, "CkC", "██ black")
+    rows = frame(desk).runs()
+    expect rows[2].all(run => run.style == cord)
+    expect rows[20].last_where(run => run.text.contains("██"))?.style == swatch
   })
 }
