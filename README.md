@@ -18,7 +18,7 @@ Record the cords and knots of an Andean khipu on the full terminal, see a propos
 That's part of the invented sample, which is not a real khipu. On a taller terminal, each knot is drawn.
 
 ## Running it
-Build it with `stet release`. It's laid out for 80 by 24 or more, with Unicode.
+Build it with `stet release`. It's laid out for 80 by 24 or more, with Unicode. On a terminal of only 16 colors, every cord can be seen, but two colors may look alike: black is drawn like gray, and light and medium brown like red. The panel always names the color of the cord at the cursor.
 
     out/main --sample    # explore the invented sample, and press f
     out/main mine.json   # open mine.json, or start it
@@ -104,7 +104,7 @@ Besides the jobs named above:
 - The sums, badges and values on the screen are compared with a plain search, on generated khipus with damage, doubts and overrules.
 - The list and the report are compared with a model that knows each cord by name, through random verdicts, edits, moves and undos. So are the labels after a move, and what undo and redo say.
 - The report's warnings are compared with the screen's, on generated cords.
-- The keys, the picture and the wording are tested, with generated input too.
+- The keys, the picture and the wording are tested, with generated input too. Each offered color is tried on a terminal of 16 colors.
 - Writing the file is tested with a failing disk, crashes, two desks at once and another program's generated changes.
 - The built program is run on 2,000 pendants with 500 verdicts, where a search or a report takes 0.2 to 0.5 s, and a move about 4 ms. It's also ended abruptly, sent signals while its terminal is stalled, and given files through symbolic links.
 

@@ -1,4 +1,5 @@
 // The state of the interface: the desk, and what the user is being asked or told.
+import colors { ColorSupport }
 import ./desk { Desk, Edit }
 import ./field { Field }
 import ./khipu { Khipu }
@@ -28,6 +29,7 @@ pub data App {
   notice: Text = "",
   save_status: SaveStatus = :no_file,
   wants_report: Bool = false,
+  color_support: ColorSupport = :true_color,
 }
 
 pub fn App.new(take khipu: Khipu) -> App { App { desk: Desk.new(khipu) } }

@@ -73,6 +73,7 @@ fn write_report(edit app: App) {
 }
 
 fn run_view(edit state: State) -> ui.Ending {
+  state.app.color_support = ScreenIo.palette()
   ui.run(
     edit state,
     ui.Options { uses_mouse: false },

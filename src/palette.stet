@@ -1,4 +1,5 @@
 // The colors that one key records. A color is stored as text, so any other can be typed in.
+import colors { ColorSupport }
 import extra/tui { Color }
 
 pub table Dye  | key: Char | title: Str     | shade: u8 {
@@ -14,15 +15,21 @@ pub table Dye  | key: Char | title: Str     | shade: u8 {
   black        | 'k'       | "black"        | 16
 }
 
+// With only 16 colors, the cloth behind the cords comes out black, so black is drawn dark gray.
+pub fn Dye.color(self, support: ColorSupport) -> Color {
+  :numbered(if self is :black and support is :ansi16 { 8 } else { @shade })
+}
+
 const unrecorded = Color.numbered(250)
 
 // Returns the color to draw at this step along a cord. One such as "white/red" alternates.
-pub fn shade(color: Str, step: Size) -> Color {
+pub fn shade(color: Str, step: Size, support: ColorSupport) -> Color {
   plies = color.split('/').list()
   name = plies[step % plies.size].trim()
   dye = Dye.all.first_where(dye => dye.title.equals_no_case_ascii(name)) else return unrecorded
-  :numbered(dye.shade)
+  dye.color(support)
 }
 
-expect shade("red", 0) == :numbered(203) and shade("White / red", 2) == :numbered(231)
-expect shade("", 1) == unrecorded and shade("AB:MB", 0) == unrecorded
+expect shade("red", 0, :ansi256) == :numbered(203)
+expect shade("White / red", 2, :ansi256) == :numbered(231)
+expect shade("", 1, :ansi256) == unrecorded and shade("AB:MB", 0, :ansi256) == unrecorded

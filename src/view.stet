@@ -1,6 +1,7 @@
 // The screen: a title, the picture, a panel for details or a question, and hints about the keys.
+import colors { ColorSupport }
 import extra/term_ui as ui
-import extra/tui { Run, Style }
+import extra/tui { Color, Run, Style }
 import ./app { App, SaveStatus }
 import ./desk { Desk }
 import ./field { Field }
@@ -38,7 +39,7 @@ pub fn show(edit app: App) {
 
   title_bar(app)
   if app.mode is not :listing_terms | :listing_verdicts(_) | :help {
-    ui.canvas((edit frame) => picture.draw(edit frame, app.desk))
+    ui.canvas((edit frame) => picture.draw(edit frame, app.desk, app.color_support))
   }
 
   match app.mode {
@@ -213,7 +214,7 @@ fn choose_turns(edit app: App) {
 fn choose_color(edit app: App, field: Field) {
   ui.panel(field.heading, height: panel_height, () => {
     for dyes in Dye.all.chunks(4) {
-      ui.styled_text(dyes.flat_map(dye => swatch(dye)), wraps: false)
+      ui.styled_text(dyes.flat_map(dye => swatch(dye, app.color_support)), wraps: false)
     }
   })
 
@@ -227,11 +228,15 @@ fn choose_color(edit app: App, field: Field) {
   if ui.is_pressed(:escape) { app.mode = :browsing }
 }
 
-fn swatch(dye: Dye) -> List<Run> {
+// One of only 16 colors may be the terminal's own background, so the swatch then lies on the cloth.
+fn swatch(dye: Dye, support: ColorSupport) -> List<Run> {
+  background: Color = if support is :ansi16 { picture.cloth } else { :usual }
   [
-    Run { text: "{dye.key} ", style: key_style },
-    Run { text: "██", style: Style { color: :numbered(dye.shade) } },
-    Run { text: " " + dye.title.pad_end(14) },
+    Run { text: "{dye.key}", style: key_style },
+    Run { text: " ", style: Style { ..key_style, background } },
+    Run { text: "██", style: Style { color: dye.color(support), background } },
+    Run { text: " ", style: Style { background } },
+    Run { text: dye.title.pad_end(14) },
   ]
 }
 
