@@ -427,3 +427,13 @@ test "no keys edit anything but verdicts until the matches are closed" (choices:
 test "README's keys record 205 on a new pendant, the second time too" {
   expect after("", ["pl5{up}{up}ss", "pl5{up}{up}ss"]).khipu() == sketch("205 205")
 }
+
+const ctrl_h = "\x08"
+
+test "Backspace unties a knot and clears a color when it's sent as Ctrl-H" {
+  untied = after("", ["pl5{ctrl_h}"])
+  expect untied.first().clusters == [] and untied.screen.contains("Proposed value 0: no knots")
+  expect after("5", ["crc{ctrl_h}"]).screen.contains("P1 · color not recorded")
+  expect after("5", ["nabc{ctrl_h}\r"]).first().note == "ab"
+  expect after("52 20 32", ["f{ctrl_h}"]).app == after("52 20 32", ["f"]).app
+}
