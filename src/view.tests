@@ -437,3 +437,16 @@ test "Backspace unties a knot and clears a color when it's sent as Ctrl-H" {
   expect after("5", ["nabc{ctrl_h}\r"]).first().note == "ab"
   expect after("52 20 32", ["f{ctrl_h}"]).app == after("52 20 32", ["f"]).app
 }
+
+test "bytes 8 and 127 do the same on every screen" (choices: List<u8>) {
+  var sitting = after("52 20 32", ["crCdfkmwhy\r", escape])
+  sitting.press(each("", "l", "l1", "c", "C", "ct", "nab", "v12", "f", "fm", "f\r", "K", "?"))
+  for choice in choices.first_items(4) {
+    if not sitting.session.has_quit() { sitting.choose(choice) }
+  }
+
+  var other = copy sitting
+  sitting.press(backspace)
+  other.press(ctrl_h)
+  expect other.app == sitting.app and other.screen == sitting.screen
+}
