@@ -47,6 +47,7 @@
 - In the report, a cord's marks begin with the reason that the screen gives for an unknown value: "broken", "unreadable" or "a position comes to more than nine". Then come "doubted", "unusually knotted" and "overruled", which are also given under each kept sum that rests on the cord. As on the screen, an overruled cord isn't called unusual.
 - Labels such as P2s1 follow from where a cord hangs, so adding or removing a cord renumbers those after it, and a move renumbers the two cords and their subsidiaries.
 - Undo goes back to the start of the session, and isn't saved. Nor is text that hasn't been accepted with Enter.
+- Backspace does the same on every screen, whether the terminal sends byte 127 or byte 8 (Ctrl-H).
 - Esc and a key that arrives within 50 ms of it are read as Alt and that key, so they don't cancel.
 - A file is made at the first change. One that's damaged, has a field that this version doesn't know, or has a verdict on a cord that it lacks or two on one sum, is refused and left alone.
 - A symbolic link to the file or its folder is followed, and stays a link.

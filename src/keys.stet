@@ -7,6 +7,11 @@ const page = 10
 
 pub fn is_typed(char: Char) -> Bool { ui.is_pressed(:char(char)) }
 
+// Some terminals send Backspace as Ctrl-H.
+pub fn is_backspace() -> Bool {
+  ui.is_pressed(:backspace) or ui.is_pressed(:char('h'), mods: :ctrl)
+}
+
 pub fn move_cursor(edit app: App) {
   cord = app.desk.cursor.cord
   if ui.is_pressed(:left) { app.desk.go_to_cord(cord - 1) }
@@ -40,7 +45,7 @@ pub fn transcribe(edit app: App) {
   if is_typed('s') { app.apply(:mark(:tie(:single))) }
   if is_typed('l') { app.ask_about_cord(:choosing_turns) }
   if is_typed('e') { app.apply(:mark(:tie(:figure_eight))) }
-  if ui.is_pressed(:backspace) { app.apply(:mark(:untie)) }
+  if is_backspace() { app.apply(:mark(:untie)) }
   if is_typed('i') { app.apply(:mark(:insert_position)) }
   if is_typed('I') { app.apply(:mark(:remove_position)) }
 

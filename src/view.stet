@@ -223,7 +223,7 @@ fn choose_color(edit app: App, field: Field) {
     if is_typed(dye.key) { app.answer(field, dye.title) }
   }
 
-  if ui.is_pressed(:backspace) { app.answer(field, "") }
+  if keys.is_backspace() { app.answer(field, "") }
   if is_typed('t') { app.ask(:typing(field)) }
   if ui.is_pressed(:escape) { app.mode = :browsing }
 }
