@@ -1,7 +1,7 @@
 # Notes
 
 ## Open questions about the spec
-- **Is swapping two cords that are exactly alike a step to undo?** The khipu may read the same afterward, and other edits that change nothing aren't steps. Here every move is one, so that `u` after a move never takes back an earlier edit instead. If the khipu reads the same, there's nothing to save.
+None.
 
 ## Rules that must always hold
 1. A broken or unreadable cord has an unknown value. It is never counted as zero, skipped over, or part of a match.
@@ -31,7 +31,7 @@
 - Unconventional knots, such as a long knot in the tens, are still read, and the cord is marked as unusual.
 - An overrule stays in force when the cord's knots change, until it's cleared.
 - A run may pass over cords of zero, and a run that has only zeros between it and its cord counts as beside it.
-- While transcribing, `<` and `>` swap the cord at the cursor with its neighbor on that side. Both take along their subsidiaries and all that's recorded on them, and the cursor goes with its cord, at the same position. With no neighbor there, the key is refused.
+- While transcribing, `<` and `>` swap the cord at the cursor with its neighbor on that side. Both take along their subsidiaries and all that's recorded on them, and the cursor goes with its cord, at the same position. With no neighbor there, the key is refused. Swapping two cords that are exactly alike is still one step to undo.
 - While matches or the judged sums are shown, keys change verdicts and their comments, and nothing else in the khipu.
 - A verdict belongs to a sum's total and to every cord of its run, zeros included, whichever search found it. Both searches list every match in the same order, whatever its verdict.
 - The order of a run's cords is no part of a verdict, so swapping two of them leaves it standing if `F` still finds the sum. It lapses if a move puts another cord into the run, or one of its zeros at an end. A run is listed from left to right as it hangs now, and "removed" keeps its place in it.
