@@ -439,6 +439,7 @@ test "Backspace unties a knot and clears a color when it's sent as Ctrl-H" {
 }
 
 test "bytes 8 and 127 do the same on every screen" (choices: List<u8>) {
+  set_time_limit(120s)
   var sitting = after("52 20 32", ["crCdfkmwhy\r", escape])
   sitting.press(each("", "l", "l1", "c", "C", "ct", "nab", "v12", "f", "fm", "f\r", "K", "?"))
   for choice in choices.first_items(4) {

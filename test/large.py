@@ -76,6 +76,9 @@ def check(values):
         press(keyboard, "w", "khipu-report-1.txt")
         press(keyboard, "\x1b", f"Possible sum {VERDICTS + 1} of {sums} · unjudged")
         press(keyboard, "\x1b", "Proposed value")
+        press(keyboard, "u", "A verdict was undone: P")
+        press(keyboard, "\x1b[H", "pendant")
+        press(keyboard, "U", "A verdict was redone: P")
 
         # A cord at the left end moves every cord of every verdict.
         press(keyboard, "\x1b[H" + "A" * 20 + "X" * 19 + "r", "Value unknown: unreadable.")
