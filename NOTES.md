@@ -49,6 +49,7 @@ None.
 - Undo goes back to the start of the session, and isn't saved. Nor is text that hasn't been accepted with Enter.
 - Backspace does the same on every screen, whether the terminal sends byte 127 or byte 8 (Ctrl-H).
 - Esc and a key that arrives within 50 ms of it are read as Alt and that key, so they don't cancel.
+- While the terminal takes no output, no more keys are read, and the last change isn't saved until it takes some again or a signal comes.
 - A file is made at the first change. One that's damaged, has a field that this version doesn't know, or has a verdict on a cord that it lacks or two on one sum, is refused and left alone.
 - A symbolic link to the file or its folder is followed, and stays a link.
 - After the first change, a file that's removed or renamed while the desk is open is made again. A desk that has changed nothing writes nothing, whatever happens to its file.

@@ -51,7 +51,7 @@ A verdict belongs to the very cords of its sum, and follows them when they're mo
 `w` writes `khipu-report-N.txt` in the working folder, and never replaces a file. It has every cord, the kept sums that stand, and how many sums were found, kept and rejected, so that a reader can weigh coincidence. Cords and sums carry the same warnings there as on the screen.
 
 ## The file
-Each change is saved within a moment. If that fails, or another program replaces what you saved while the desk is open, the screen says so within a few seconds. On quitting, your work then goes to `rescued-khipu-N.json` in the working folder, or is printed if that fails too. SIGTERM and SIGHUP save or rescue it in the same way, even if the terminal has stopped taking output, though the program may then take ten seconds to end.
+Each change is saved within a moment. If that fails, or another program replaces what you saved while the desk is open, the screen says so within a few seconds. On quitting, your work then goes to `rescued-khipu-N.json` in the working folder, or is printed if that fails too. SIGTERM and SIGHUP save or rescue it in the same way, even if the terminal has stopped taking output, though the program may then take ten seconds to end. The one gap is a terminal that stalls in the very instant that Ctrl-Z hands it back to the shell.
 
 The file is JSON, like [the sample](src/invented_sample.json). Cords are listed from left to right, each followed by its subsidiaries, and a pendant has `depth` 0. A cord's `observed` has what you saw, with its `clusters` starting from the one farthest from the main cord. Your own reading is kept apart, in `overrule`. Proposals and matches aren't saved.
 

@@ -20,8 +20,7 @@ const min_positions = 3
 // Nine knots, and the line between bands.
 const max_band_height = 10
 
-// The picture has its own background, so that white and black cords show, whatever the terminal's
-// is.
+// The picture has its own background, so that white and black cords show on a light or dark screen.
 pub const cloth = Color.numbered(237)
 const plain = Style { color: :numbered(255), background: cloth }
 const faint = Style { color: :numbered(244), background: cloth }

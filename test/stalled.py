@@ -14,7 +14,7 @@ import tempfile
 import termios
 import time
 
-# The program gets five seconds, and then the runtime gives its last output up to eight more.
+# The program gets five seconds, and then the runtime gives its last message five more.
 SECONDS_TO_END = 15
 
 
