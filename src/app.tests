@@ -1,5 +1,6 @@
 // What the screen says when a verdict, a comment or a forgetting is undone or redone.
-import ./sitting { after, escape, right, up }
+import ./key_codes { escape, right, up }
+import ./sitting { after }
 
 test "undoing and redoing a verdict, a comment and a forgetting each say so" {
   entered = ["p{up}sssss", "p{up}ss", "p{up}sss"].join("")

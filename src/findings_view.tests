@@ -1,6 +1,7 @@
 // These tests read the sums off the screen, and compare them with a model that shares no code with
 // the search.
 import random
+import ./key_codes { escape, right }
 import ./khipu { Cluster, Observation }
 import ./sitting { Sitting, after }
 import ./sketch { sketch }
@@ -148,7 +149,7 @@ fn expect_model_sums(seed: u64, reach: Reach) {
     sitting.press("\r")
     expect sitting.screen.contains(heading)
     expect_column(sitting.panel(), sum)
-    sitting.press("\x1b")
+    sitting.press(escape)
     sitting.press("n")
   }
 
@@ -175,7 +176,7 @@ test "a cord's value is shown as unknown, and never as zero, just when it is" (s
     caption = captions.words().list()[at + 1].trim_chars(ascii_set("?!*"))
     expect caption == if cord.value is some(value) { "{value}" } else { "unk." }
     expect sitting.panel()[0].contains("unknown") == (cord.value is none)
-    sitting.press("\x1b[C")
+    sitting.press(right)
   }
 }
 

@@ -1,8 +1,9 @@
 // The ticket's cases for < and >, and what a move does to verdicts.
 import ./desk { Cursor }
+import ./key_codes { escape, home, right, up }
 import ./reading
 import ./sample
-import ./sitting { Sitting, after, escape, judged_twice, right, up }
+import ./sitting { Sitting, after, judged_twice }
 import ./sketch { sketch }
 
 fn Sitting.go_to(edit self, label: Str) {
@@ -109,7 +110,7 @@ test "< and > are ordinary characters in a note" {
 }
 
 test "the cursor goes along past a cord that's exactly alike" {
-  expect after("", ["ppp\x1b[H>e"]).cords() == "P1 0, P2 1, P3 0"
+  expect after("", ["ppp{home}>e"]).cords() == "P1 0, P2 1, P3 0"
 }
 
 test "verdicts stand when two cords of their run change places" {

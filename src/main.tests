@@ -3,8 +3,9 @@ import extra/tui
 import server/scenarios {
   HostProcess, becomes_true, read_file, remove_file, run_command, start_command, write_file,
 }
+import ./key_codes { clear_line, ctrl_c, end, escape, home, right, up }
 import ./palette { Dye }
-import ./sitting { escape, judged_twice, right }
+import ./sitting { judged_twice }
 import ./sketch { sketch }
 
 fn frame(desk: HostProcess) -> tui.Frame {
@@ -55,7 +56,7 @@ test "the last key is saved however the session ends" with scenarios {
     match each("q", "Ctrl-C", "SIGTERM", "SIGHUP") {
       "q" => expect quit(desk) == 0
       "Ctrl-C" => {
-        desk.type_text("\x03")
+        desk.type_text(ctrl_c)
         expect desk.wait_for_exit(10s) == 130
       }
       "SIGTERM" => desk.signal(:term)
@@ -140,7 +141,7 @@ test "work that no file can take is printed" with scenarios {
 test "the sample is still labeled after it's retitled and reopened" with scenarios {
   scenarios.run(main, autostart: false, () => {
     first = start("--sample")
-    press(first, "T\x15{"A real one ".repeat(9)}\r", "saved")
+    press(first, "T{clear_line}{"A real one ".repeat(9)}\r", "saved")
     expect quit(first) == 0
 
     shown = screen(start(each("--sample", "invented-sample.json")))
@@ -299,7 +300,7 @@ test "verdicts and comments reopen, and the cords are as they were" with scenari
 test "lapsed verdicts are reported, and stand again after reopening" with scenarios {
   scenarios.run(main, autostart: false, () => {
     first = start_judged_twice()
-    press(first, "\x1b[H{right}xK", "lapsed: a cord is unknown")
+    press(first, "{home}{right}xK", "lapsed: a cord is unknown")
     press(first, "w", "khipu-report-1.txt")
     expect read_file("khipu-report-1.txt")?.contains("2 lapsed") == true
 
@@ -312,7 +313,7 @@ test "lapsed verdicts are reported, and stand again after reopening" with scenar
 test "a removed cord is still removed after reopening" with scenarios {
   scenarios.run(main, autostart: false, () => {
     first = start_judged_twice()
-    press(first, "\x1b[HXA\x1b[AsssssK", "kept · lapsed: a cord was removed")
+    press(first, "{home}XA{up}sssssK", "kept · lapsed: a cord was removed")
     listed = screen(first)
     second = reopen(first)
     press(second, "K", "kept · lapsed: a cord was removed")
@@ -399,7 +400,7 @@ test "a refused move makes no file" with scenarios {
   scenarios.run(main, autostart: false, () => {
     desk = start("--sample")
     press(desk, "<", "no neighbor on its left")
-    press(desk, "\x1b[F>", "no neighbor on its right")
+    press(desk, "{end}>", "no neighbor on its right")
     expect quit(desk) == 0 and read_file("invented-sample.json") is none
   })
 }
@@ -407,14 +408,14 @@ test "a refused move makes no file" with scenarios {
 test "moved cords are saved, and the sample is still labeled" with scenarios {
   scenarios.run(main, autostart: false, () => {
     first = start("--sample")
-    press(first, "{right.repeat(14)}\x1b[A>>", "P13 · blue")
+    press(first, "{right.repeat(14)}{up}>>", "P13 · blue")
     expect quit(first) == 0
 
     saved = file_format.decode(read_file("invented-sample.json") else panic("it was saved"))
     was = sample.invented().cords
     expect saved.cords == was[..14] + [was[15], was[16], was[14]]
     second = start("--sample")
-    press(second, "\x1b[F", "P13 · blue")
+    press(second, end, "P13 · blue")
     expect screen(second).contains("INVENTED SAMPLE")
   })
 }
@@ -444,8 +445,8 @@ test "with 16 colors, nothing blends in, whatever the cords' color" with scenari
     write_file("k.json", file_format.encode(sketch("50 >1 >>2x 20? 30")))
     desk = start("TERM=xterm k.json")
     for color in Dye.all.map(dye => copy dye.title) + ["black/white", "White / BLACK", "AB"] {
-      typed = "t\x15{color}\r"
-      press(desk, "\x1b[HC{typed}" + "c{typed}{right}".repeat(5), "P3 · {color} ")
+      typed = "t{clear_line}{color}\r"
+      press(desk, "{home}C{typed}" + "c{typed}{right}".repeat(5), "P3 · {color} ")
       for (keys, shown) in [("", "Proposed value"), ("f", "Possible sum"), ("c", "██ black")] {
         press(desk, keys, shown)
         expect unseen(desk) == []

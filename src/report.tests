@@ -1,6 +1,7 @@
+import ./key_codes { escape, home, right, up }
 import ./khipu { Cluster, Observation, Overrule }
 import ./sample
-import ./sitting { Sitting, after, escape, judged_twice, right, up }
+import ./sitting { Sitting, after, judged_twice }
 import ./sketch { sketch }
 import ./verdict { SumCords }
 
@@ -46,7 +47,7 @@ test "the sample's report" {
 
 test "a lapsed sum is only counted" {
   var sitting = judged_twice()
-  sitting.press("\x1b[H{right}x")
+  sitting.press("{home}{right}x")
   expect text(sitting.khipu()) == """
     Untitled khipu
 

@@ -1,15 +1,10 @@
 // Runs the view for tests. A Session stands in for the terminal.
 import extra/term_ui as ui
 import ./app { App }
+import ./key_codes { escape }
 import ./khipu { Khipu, Observation }
 import ./sketch { sketch }
 import ./view
-
-pub const up = "\x1b[A"
-pub const down = "\x1b[B"
-pub const right = "\x1b[C"
-pub const left = "\x1b[D"
-pub const escape = "\x1b"
 
 pub data Sitting { app: App, session: ui.Session = ui.Session.new((80, 24)), screen: Text = "" }
 

@@ -1,11 +1,12 @@
 // Judges, edits and moves at random, by keys, and compares the screens and the report with a model.
 // The model knows each cord by a name in its note, so it has no places to keep up to date.
 import random
+import ./key_codes { clear_line, down, escape }
 import ./khipu { Cord, Khipu }
 import ./reading
 import ./report
 import ./search { Match }
-import ./sitting { Sitting, down, escape }
+import ./sitting { Sitting }
 import ./sketch { sketch }
 
 // `names` has the total, and then the run.
@@ -65,7 +66,7 @@ fn Trial.edit_cord(edit self, edit rng: random.Rng) {
     0 | 1 => "{["p", "a", "A", "b"][rng.below(4)]}nnew {@next_name}\r"
     2 => "X"
     3 | 4 => "x"
-    else => "v\x15{["0", "1", "1", "2", "3", ""][rng.below(6)]}\r"
+    else => "v{clear_line}{["0", "1", "1", "2", "3", ""][rng.below(6)]}\r"
   }
 
   @sitting.app.desk.go_to_cord(rng.below(before.cords.size))

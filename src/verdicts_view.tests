@@ -1,8 +1,6 @@
 // The ticket's cases for the list, and what it does when it's longer than the screen.
-import ./sitting { Sitting, after, down, escape, judged_twice, right, up }
-
-const home = "\x1b[H"
-const page_down = "\x1b[6~"
+import ./key_codes { down, escape, home, left, page_down, page_up, right, up }
+import ./sitting { Sitting, after, judged_twice }
 
 fn listed(edit sitting: Sitting) -> List<Text> {
   sitting.press("K")
@@ -110,15 +108,15 @@ test "a run with a new cord in it is another sum" {
 
 test "z forgets the chosen sum, whatever order they were judged in" {
   // P6 is judged first, then P1, and then P5. Breaking P4 leaves only P1 and P6 standing.
-  var sitting = after("50 20 30 7 37 50", ["Fpknjnk", escape, "\x1b[Dx", "K"])
-  (keys, left) = each(
+  var sitting = after("50 20 30 7 37 50", ["Fpknjnk", escape, "{left}x", "K"])
+  (keys, remaining) = each(
     (copy up, ["P6", "P5"]),
     (copy down, ["P1", "P5"]),
     (down.repeat(5), ["P1", "P6"]),
     (down.repeat(5) + up, ["P1", "P5"]),
   )
   sitting.press("{keys}z")
-  expect sitting.panel().filter(line => line.starts_with("P")).map(line => line[..2]) == left
+  expect sitting.panel().filter(line => line.starts_with("P")).map(line => line[..2]) == remaining
   sitting.press("zzz")
   expect sitting.screen.contains("Nothing is judged")
 }
@@ -131,7 +129,7 @@ test "Esc goes back to the match, which shows what was forgotten" {
 table ListKey | text: Str {
   previous    | up
   next        | down
-  back_a_page | "\x1b[5~"
+  back_a_page | page_up
   on_a_page   | page_down
   forget      | "z"
 }

@@ -1,12 +1,12 @@
 import ./desk { Edit }
+import ./key_codes {
+  backspace, clear_line, ctrl_h, down, end, escape, left, page_down, pasted, right, shift_tab, up,
+}
 import ./khipu { Cluster, Khipu, Observation }
 import ./report
 import ./sample
-import ./sitting { Sitting, after, down, escape, left, right, up }
+import ./sitting { Sitting, after }
 import ./sketch { sketch }
-
-const clear_line = "\x15"
-const backspace = "\x7f"
 
 test "an empty desk says how to begin" {
   expect after("", []).screen.contains("Press p to hang the first pendant")
@@ -142,7 +142,7 @@ test "a search steps through its matches, with their arithmetic" {
     expect first.contains(part)
   }
 
-  second = after("50 20 30 7 37", [each("fn", "f\t", "fp", "f\x1b[Z")]).screen
+  second = after("50 20 30 7 37", [each("fn", "f\t", "fp", "f{shift_tab}")]).screen
   expect second.contains("Possible sum 2 of 2") and second.contains("37 = 30 + 7")
 }
 
@@ -202,7 +202,7 @@ test "a long comment leaves room for the sum, and Enter shows all of it" {
   }
 
   sitting.press("\r")
-  sitting.press("\x1b[F")
+  sitting.press(end)
   expect sitting.screen.contains("the end")
 }
 
@@ -233,7 +233,7 @@ test "a long sum says how many terms don't fit, and Enter lists them all" {
   summary = after(cords, ["f"]).screen
   expect summary.contains("400 = {"10 + ".repeat(11)}(29 more terms)")
 
-  listed = after(cords, ["f\r", "\x1b[F"]).screen
+  listed = after(cords, ["f\r", end]).screen
   expect listed.contains("+  10  P41  doubted") and listed.contains("= 400  P1")
 }
 
@@ -243,13 +243,13 @@ test "the help lists every letter that does something" {
     if event is :key(:char(letter), :plain) and letter != '?' { expect page.contains(" {letter} ") }
   }
 
-  expect after("5", ["?", "\x1b[F"]).screen.contains("never saved.")
+  expect after("5", ["?", end]).screen.contains("never saved.")
   expect after("5", ["?", escape]).screen.contains("Proposed value 5")
 }
 
 test "the help and the hints give the keys for judging" {
   hints = after("50 20 30", ["f"]).screen.lines()[22..].join("  ")
-  page = after("5", ["?"]).screen + after("5", ["?", "\x1b[6~"]).screen
+  page = after("5", ["?"]).screen + after("5", ["?", page_down]).screen
   for letter in "kjmzoKw".chars {
     expect ("  " + hints).contains("  {letter} ") and page.contains("  {letter}  ")
   }
@@ -380,7 +380,7 @@ test "each key makes its own edit and no other, even on a damaged cord" {
 test "looking, searching and canceled questions leave the record alone" {
   var sitting = fully_recorded()
   before = sitting.khipu()
-  looks = ["f", "Fnp\r", "?", "{left}{down}\x1b[F"]
+  looks = ["f", "Fnp\r", "?", "{left}{down}{end}"]
   questions = ["l", "c", "C", "lt5", "ctx", "nx", "v1", "Tx", "Nx"]
   sitting.press(if each(true, false) { each(looks) } else { each(questions) })
   sitting.press(escape)
@@ -399,13 +399,13 @@ test "a note has every character that was typed or pasted" (drawn: Text, is_past
     if char == '\n' or not (Int(char) < 0x20 or 0x7f <= Int(char) < 0xa0) { text.push_char(char) }
   }
 
-  typed = if is_pasted { "\x1b[200~{text}\x1b[201~" } else { copy text }
+  typed = if is_pasted { pasted(text) } else { copy text }
   khipu = after("5", ["n", typed, "\r", "N", typed, "\r"]).khipu()
   expect khipu.cords[0].observed.note == text and khipu.note == text
 }
 
 test "a pasted note keeps its tabs and lines, and none of it is a command" {
-  expect after("5", ["n", "\x1b[200~a\tb\r\nXq\x1b[201~", "\r"]).first().note == "a\tb\nXq"
+  expect after("5", ["n", pasted("a\tb\r\nXq"), "\r"]).first().note == "a\tb\nXq"
 }
 
 test "no keys edit anything but verdicts until the matches are closed" (choices: List<u8>) {
@@ -427,8 +427,6 @@ test "no keys edit anything but verdicts until the matches are closed" (choices:
 test "README's keys record 205 on a new pendant, the second time too" {
   expect after("", ["pl5{up}{up}ss", "pl5{up}{up}ss"]).khipu() == sketch("205 205")
 }
-
-const ctrl_h = "\x08"
 
 test "Backspace unties a knot and clears a color when it's sent as Ctrl-H" {
   untied = after("", ["pl5{ctrl_h}"])
