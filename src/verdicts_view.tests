@@ -1,4 +1,4 @@
-// The ticket's cases for the list, and what it does when it's longer than the screen.
+// What the list of judged sums says as their cords change, and how it's chosen from and scrolled.
 import ./key_codes { down, escape, home, left, page_down, page_up, right, up }
 import ./sitting { Sitting, after, judged_twice }
 

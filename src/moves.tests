@@ -1,4 +1,4 @@
-// The ticket's cases for < and >, and what a move does to verdicts.
+// Moving cords with < and >, and what a move does to verdicts.
 import ./desk { Cursor }
 import ./key_codes { escape, home, right, up }
 import ./reading
