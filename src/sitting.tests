@@ -51,3 +51,10 @@ pub fn Sitting.notice(self) -> Text {
 
 pub fn Sitting.khipu(self) -> Khipu { @app.desk.khipu.value }
 pub fn Sitting.first(self) -> Observation { @app.desk.khipu.cords[0].observed }
+
+// Sends one of the events that the screen is listening for.
+pub fn Sitting.choose(edit self, choice: u8) {
+  events = @session.active_events()
+  @session.send_event(events[choice % events.size])
+  @render()
+}

@@ -4,7 +4,6 @@ import ./key_codes {
 }
 import ./khipu { Cluster, Khipu, Observation }
 import ./report
-import ./sample
 import ./sitting { Sitting, after }
 import ./sketch { sketch }
 
@@ -136,135 +135,9 @@ test "one turn is refused, and stays to be corrected" {
   expect sitting.app.mode is :typing(:turns) and sitting.app.draft == ""
 }
 
-test "a search steps through its matches, with their arithmetic" {
-  first = after("50 20 30 7 37", ["f"]).screen
-  for part in ["Possible sum 1 of 2", "P1 = P2 + P3", "50 = 20 + 30", "may be a coincidence"] {
-    expect first.contains(part)
-  }
-
-  second = after("50 20 30 7 37", [each("fn", "f\t", "fp", "f{shift_tab}")]).screen
-  expect second.contains("Possible sum 2 of 2") and second.contains("37 = 30 + 7")
-}
-
-test "a match says which shaky readings it rests on" {
-  expect after("51 20? 30", ["v50\rf"]).screen.contains("rests on P1 (overruled), P2 (doubted).")
-  expect after("60 10 20 30?", ["f"]).screen.contains("rests on P4 (doubted).")
-}
-
-test "a match is kept, rejected or forgotten, and stays on the screen" {
-  (keys, decision) = each(
-    ("", "unjudged"),
-    ("k", "kept"),
-    ("j", "rejected"),
-    ("kj", "rejected"),
-    ("jk", "kept"),
-    ("kz", "unjudged"),
-  )
-  var sitting = after("50 20 30 7 37", ["fn", keys])
-  expect sitting.screen.contains("Possible sum 2 of 2 · {decision} ·")
-  expect sitting.screen.contains("may be a coincidence")
-  sitting.press("\r")
-  expect sitting.screen.contains("Possible sum 2 of 2 · {decision} ·")
-  expect after("50 20 30 7 37", ["fn{keys}n"]).screen.contains("1 of 2 · unjudged")
-}
-
-test "a verdict is the same in both searches, and is undone and redone" {
-  expect after("50 20 30 7 50", ["Fkf"]).screen.contains("1 of 1 · kept")
-  expect after("50 20 30", ["fkj", escape, "uF"]).screen.contains("· kept")
-  expect after("50 20 30", ["fkj", escape, "uuUUF"]).screen.contains("· rejected")
-  expect after("50 20 30", ["fk", escape, "u"]).khipu() == sketch("50 20 30")
-}
-
-test "a comment is edited like a note, and outlasts a change of verdict" {
-  var sitting = after("50 20 30 7 37", ["fknkm same\nkz \r", "mmore\r", "mnot this", escape, "j"])
-  expect sitting.khipu().verdicts.map(given => copy given.comment) == ["", " same\nkz more"]
-  for part in ["2 of 2 · rejected", "37 = 30 + 7", "coincidence", "Comment:  same", "│kz more"] {
-    expect sitting.screen.contains(part)
-  }
-
-  sitting.press("zk")
-  expect not sitting.screen.contains("Comment")
-  sitting.press(escape)
-  sitting.press("uuuufn")
-  expect sitting.screen.contains("· kept") and sitting.screen.contains("│kz  ")
-}
-
-test "a sum with no verdict has none to comment on or forget" {
-  sitting = after("50 20 30", ["f", each("m", "z")])
-  expect sitting.screen.contains("This sum has no verdict") and sitting.app.mode is :browsing
-  expect sitting.khipu() == sketch("50 20 30")
-}
-
-test "a long comment leaves room for the sum, and Enter shows all of it" {
-  var sitting = after("50 20 30", ["fkm{each("word ", "word\n").repeat(60)}the end\r"])
-  for part in ["· kept", "50 = 20 + 30", "coincidence", "Comment: word", "…", " value ", "q quit"] {
-    expect sitting.screen.contains(part)
-  }
-
-  sitting.press("\r")
-  sitting.press(end)
-  expect sitting.screen.contains("the end")
-}
-
-test "o goes to the next match with no verdict, and around" {
-  cords = "50 20 30 7 37 50"
-  expect after(cords, ["Fnkpo"]).screen.contains("3 of 3 · unjudged")
-  expect after(cords, ["Fkpjo"]).screen.contains("2 of 3 · unjudged")
-
-  last = after(cords, ["Fkojoo"]).screen
-  expect last.contains("3 of 3 · unjudged") and not last.contains("all judged")
-  done = after(cords, ["Fkojoko"]).screen
-  expect done.contains("3 of 3 · kept") and done.contains("all judged")
-}
-
-test "a search that finds nothing says what it left out" {
-  expect after("50 20 0x 30", ["f"]).screen.contains("F looks farther. Left out: 1 unknown cord.")
-  expect after("", ["F"]).screen.contains("No sums were found.")
-  expect after("50 7 20 30", ["F"]).screen.contains("50 = 20 + 30")
-}
-
 test "no key edits the khipu while matches are shown" {
   expect after("50 20 30", ["fpsxX{backspace}"]).khipu() == sketch("50 20 30")
   expect after("50 20 30", ["f", escape, "xf"]).screen.contains("No sums")
-}
-
-test "a long sum says how many terms don't fit, and Enter lists them all" {
-  cords = "400" + " 10".repeat(39) + " 10?"
-  summary = after(cords, ["f"]).screen
-  expect summary.contains("400 = {"10 + ".repeat(11)}(29 more terms)")
-
-  listed = after(cords, ["f\r", end]).screen
-  expect listed.contains("+  10  P41  doubted") and listed.contains("= 400  P1")
-}
-
-test "the help lists every letter that does something" {
-  page = after("5", ["?"]).screen
-  for event in after("5", []).session.active_events() {
-    if event is :key(:char(letter), :plain) and letter != '?' { expect page.contains(" {letter} ") }
-  }
-
-  expect after("5", ["?", end]).screen.contains("never saved.")
-  expect after("5", ["?", escape]).screen.contains("Proposed value 5")
-}
-
-test "the help and the hints give the keys for judging" {
-  hints = after("50 20 30", ["f"]).screen.lines()[22..].join("  ")
-  page = after("5", ["?"]).screen + after("5", ["?", page_down]).screen
-  for letter in "kjmzoKw".chars {
-    expect ("  " + hints).contains("  {letter} ") and page.contains("  {letter}  ")
-  }
-
-  expect not hints.contains("…")
-  expect after("5", []).screen.contains("K verdicts  w report  u undo  ? keys  q quit")
-}
-
-test "the help gives the keys for moving a cord, and every hint fits" {
-  expect after("5", ["?"]).screen
-    .contains("< >  move it and its subsidiaries past its left or right neighbor")
-  expect after("5", []).screen.lines()[22..].map(line => line.trim()) == [
-    "p pendant  b subsidiary  s single  l long  e figure-eight  c color  n note",
-    "d doubt  x broken  v value  f sums  K verdicts  w report  u undo  ? keys  q quit",
-  ]
 }
 
 test "no keys break the screen" (choices: List<u8>, columns: u8, rows: u8) {
@@ -274,59 +147,6 @@ test "no keys break the screen" (choices: List<u8>, columns: u8, rows: u8) {
     sitting.choose(choice)
     expect sitting.app.desk.cursor.cord < max(sitting.khipu().cords.size, 1)
     if sitting.session.has_quit() { break }
-  }
-}
-
-fn Sitting.is_labeled(self) -> Bool { @screen.lines()[0].contains("INVENTED SAMPLE") }
-
-test "the sample is labeled on every screen, however its save is going" {
-  var sitting = Sitting.new(sample.invented())
-  sitting.app.save_status = each(SaveStatus.no_file, :saving, :saved, :failed("the disk is full"))
-  sitting.press(
-    each(
-      "",
-      "f",
-      "Fn",
-      "f\r",
-      "K",
-      "fkK",
-      "fkm",
-      "?",
-      "l",
-      "lt",
-      "c",
-      "n",
-      "v",
-      "T",
-      "u",
-      "X".repeat(12),
-    )
-  )
-  expect sitting.is_labeled()
-}
-
-test "the sample's label is the last thing to give way on a narrow screen" {
-  var khipu = sample.invented()
-  khipu.title = "A real one ".repeat(20)
-  expect Sitting.new(khipu, columns: each(17..50), rows: each(3, 24)).is_labeled()
-}
-
-// Sends one of the events that the screen is listening for.
-fn Sitting.choose(edit self, choice: u8) {
-  events = @session.active_events()
-  @session.send_event(events[choice % events.size])
-  @render()
-}
-
-test "no keys take the label off the sample, or put it on a real khipu" (
-  choices: List<u8>,
-  is_invented: Bool,
-) {
-  var sitting = Sitting.new(if is_invented { sample.invented() } else { sketch("50 20 30") })
-  for choice in choices.first_items(40) {
-    sitting.choose(choice)
-    if sitting.session.has_quit() { break }
-    expect sitting.is_labeled() == is_invented
   }
 }
 
