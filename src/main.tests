@@ -35,6 +35,37 @@ fn quit(desk: HostProcess) -> Int? {
 
 fn holds(name: Str, cords: Str) -> Bool { read_file(name) == file_format.encode(sketch(cords)) }
 
+// Gives Esc time to be read by itself.
+fn go_back(desk: HostProcess) {
+  desk.type_text(escape)
+  scenarios.wait(100ms)
+}
+
+// ---- Starting ----
+
+test "it says so if there's no terminal" with scenarios {
+  scenarios.run(main, autostart: false, () => {
+    outcome = run_command("")
+    expect outcome.exit_code == 1 and outcome.stderr.contains("can't use the terminal")
+  })
+}
+
+test "a wrong option is refused" with scenarios {
+  scenarios.run(main, autostart: false, () => {
+    expect run_command("--simple", has_terminal: true).exit_code == 2
+  })
+}
+
+test "a file that isn't a khipu is left alone" with scenarios {
+  scenarios.run(main, autostart: false, () => {
+    write_file("list.txt", "shopping list")
+    outcome = run_command("list.txt", has_terminal: true)
+    expect outcome.exit_code == 1 and read_file("list.txt") == "shopping list"
+  })
+}
+
+// ---- Saving ----
+
 test "work is saved without asking, and reopens" with scenarios {
   scenarios.run(main, autostart: false, () => {
     first = start("k.json")
@@ -84,6 +115,32 @@ test "a signal doesn't cut a slow save short" with scenarios {
   })
 }
 
+test "an undo is saved too, even back to how the file was opened" with scenarios {
+  scenarios.run(main, autostart: false, () => {
+    write_file("k.json", file_format.encode(sketch("5")))
+    desk = start("k.json")
+    desk.type_text("pl7")
+    expect becomes_true(5s, () => holds("k.json", "5 7"))
+    desk.type_text("uu")
+    expect becomes_true(5s, () => holds("k.json", "5"))
+  })
+}
+
+test "moved cords are saved, and the sample is still labeled" with scenarios {
+  scenarios.run(main, autostart: false, () => {
+    first = start("--sample")
+    press(first, "{right.repeat(14)}{up}>>", "P13 · blue")
+    expect quit(first) == 0
+
+    saved = file_format.decode(read_file("invented-sample.json") else panic("it was saved"))
+    was = sample.invented().cords
+    expect saved.cords == was[..14] + [was[15], was[16], was[14]]
+    second = start("--sample")
+    press(second, end, "P13 · blue")
+    expect screen(second).contains("INVENTED SAMPLE")
+  })
+}
+
 test "only looking writes nothing" with scenarios {
   scenarios.run(main, autostart: false, () => {
     write_file("terse.json", `{"khipu":{}}`)
@@ -92,28 +149,16 @@ test "only looking writes nothing" with scenarios {
   })
 }
 
-test "a file that isn't a khipu is left alone" with scenarios {
+test "a refused move makes no file" with scenarios {
   scenarios.run(main, autostart: false, () => {
-    write_file("list.txt", "shopping list")
-    outcome = run_command("list.txt", has_terminal: true)
-    expect outcome.exit_code == 1 and read_file("list.txt") == "shopping list"
+    desk = start("--sample")
+    press(desk, "<", "no neighbor on its left")
+    press(desk, "{end}>", "no neighbor on its right")
+    expect quit(desk) == 0 and read_file("invented-sample.json") is none
   })
 }
 
-test "two desks on one file lose neither one's work" with scenarios {
-  scenarios.run(main, autostart: false, () => {
-    write_file("rescued-khipu-1.json", "older")
-    (first, second) = (start("k.json"), start("k.json"))
-    first.type_text("pl5")
-    second.type_text("pl7")
-    expect becomes_true(5s, () => (screen(first) + screen(second)).contains("NOT SAVED: another"))
-
-    expect [quit(first), quit(second)] is [some(0), some(1)] | [some(1), some(0)]
-    expect (holds("k.json", "5") and holds("rescued-khipu-2.json", "7"))
-      or (holds("k.json", "7") and holds("rescued-khipu-2.json", "5"))
-    expect read_file("rescued-khipu-1.json") == "older"
-  })
-}
+// ---- When a save fails, or another program changes the file ----
 
 test "a failed save is shown, and tried again" with scenarios {
   scenarios.run(main, autostart: false, () => {
@@ -138,58 +183,18 @@ test "work that no file can take is printed" with scenarios {
   })
 }
 
-test "the sample is still labeled after it's retitled and reopened" with scenarios {
+test "two desks on one file lose neither one's work" with scenarios {
   scenarios.run(main, autostart: false, () => {
-    first = start("--sample")
-    press(first, "T{clear_line}{"A real one ".repeat(9)}\r", "saved")
-    expect quit(first) == 0
+    write_file("rescued-khipu-1.json", "older")
+    (first, second) = (start("k.json"), start("k.json"))
+    first.type_text("pl5")
+    second.type_text("pl7")
+    expect becomes_true(5s, () => (screen(first) + screen(second)).contains("NOT SAVED: another"))
 
-    shown = screen(start(each("--sample", "invented-sample.json")))
-    expect shown.contains("INVENTED SAMPLE") and shown.contains("A real one")
-  })
-}
-
-test "the sample doesn't replace a real khipu" with scenarios {
-  scenarios.run(main, autostart: false, () => {
-    cords = each("5", "")
-    write_file("k.json", file_format.encode(sketch(cords)))
-    expect run_command("--sample k.json", has_terminal: true).exit_code == 1
-      and holds("k.json", cords)
-    expect not screen(start("k.json")).contains("INVENTED")
-  })
-}
-
-test "it says so if there's no terminal" with scenarios {
-  scenarios.run(main, autostart: false, () => {
-    outcome = run_command("")
-    expect outcome.exit_code == 1 and outcome.stderr.contains("can't use the terminal")
-  })
-}
-
-test "a wrong option is refused" with scenarios {
-  scenarios.run(main, autostart: false, () => {
-    expect run_command("--simple", has_terminal: true).exit_code == 2
-  })
-}
-
-test "a rescued sample is still labeled" with scenarios {
-  scenarios.run(main, autostart: false, () => {
-    desk = start("--sample")
-    write_file("invented-sample.json", "someone else's")
-    press(desk, "s", "NOT SAVED")
-    expect quit(desk) == 1 and read_file("invented-sample.json") == "someone else's"
-    expect screen(start("rescued-khipu-1.json")).contains("INVENTED SAMPLE")
-  })
-}
-
-test "an undo is saved too, even back to how the file was opened" with scenarios {
-  scenarios.run(main, autostart: false, () => {
-    write_file("k.json", file_format.encode(sketch("5")))
-    desk = start("k.json")
-    desk.type_text("pl7")
-    expect becomes_true(5s, () => holds("k.json", "5 7"))
-    desk.type_text("uu")
-    expect becomes_true(5s, () => holds("k.json", "5"))
+    expect [quit(first), quit(second)] is [some(0), some(1)] | [some(1), some(0)]
+    expect (holds("k.json", "5") and holds("rescued-khipu-2.json", "7"))
+      or (holds("k.json", "7") and holds("rescued-khipu-2.json", "5"))
+    expect read_file("rescued-khipu-1.json") == "older"
   })
 }
 
@@ -262,11 +267,40 @@ test "a desk that only looks doesn't mind what happens to its file" with scenari
   })
 }
 
-// Gives Esc time to be read by itself.
-fn go_back(desk: HostProcess) {
-  desk.type_text(escape)
-  scenarios.wait(100ms)
+// ---- The sample ----
+
+test "the sample is still labeled after it's retitled and reopened" with scenarios {
+  scenarios.run(main, autostart: false, () => {
+    first = start("--sample")
+    press(first, "T{clear_line}{"A real one ".repeat(9)}\r", "saved")
+    expect quit(first) == 0
+
+    shown = screen(start(each("--sample", "invented-sample.json")))
+    expect shown.contains("INVENTED SAMPLE") and shown.contains("A real one")
+  })
 }
+
+test "the sample doesn't replace a real khipu" with scenarios {
+  scenarios.run(main, autostart: false, () => {
+    cords = each("5", "")
+    write_file("k.json", file_format.encode(sketch(cords)))
+    expect run_command("--sample k.json", has_terminal: true).exit_code == 1
+      and holds("k.json", cords)
+    expect not screen(start("k.json")).contains("INVENTED")
+  })
+}
+
+test "a rescued sample is still labeled" with scenarios {
+  scenarios.run(main, autostart: false, () => {
+    desk = start("--sample")
+    write_file("invented-sample.json", "someone else's")
+    press(desk, "s", "NOT SAVED")
+    expect quit(desk) == 1 and read_file("invented-sample.json") == "someone else's"
+    expect screen(start("rescued-khipu-1.json")).contains("INVENTED SAMPLE")
+  })
+}
+
+// ---- Verdicts in the file ----
 
 fn start_judged_twice() -> HostProcess {
   write_file("k.json", file_format.encode(sketch("50 20 30 7 50")))
@@ -331,6 +365,26 @@ test "verdicts are rescued like any other change" with scenarios {
   })
 }
 
+test "an older file has no verdicts, and reporting leaves it as it was" with scenarios {
+  scenarios.run(main, autostart: false, () => {
+    older = file_format.encode(sketch("50 20 30")).replace(",\n    \"verdicts\": []", "")
+    expect not older.contains("verdicts")
+    write_file("k.json", older)
+    desk = start("k.json")
+    press(desk, "K", "Nothing is judged")
+    press(desk, "fm", "This sum has no verdict")
+    press(desk, "w", "khipu-report-1.txt")
+    written = read_file("khipu-report-1.txt") else panic("it was written")
+    for part in ["3 cords", "No kept sum", "1 sum found: 0 kept, 0 rejected and 1 unjudged"] {
+      expect written.contains(part)
+    }
+
+    expect quit(desk) == 0 and read_file("k.json") == older
+  })
+}
+
+// ---- Writing a report ----
+
 test "a report takes the lowest free name, on each of the three screens" with scenarios {
   scenarios.run(main, autostart: false, () => {
     for number in [1, 3] { write_file("khipu-report-{number}.txt", "mine") }
@@ -349,24 +403,6 @@ test "a report takes the lowest free name, on each of the three screens" with sc
 
     for number in [1, 3] { expect read_file("khipu-report-{number}.txt") == "mine" }
     expect saved.verdicts.size == 3 and read_file("khipu-report-6.txt") is none
-  })
-}
-
-test "an older file has no verdicts, and reporting leaves it as it was" with scenarios {
-  scenarios.run(main, autostart: false, () => {
-    older = file_format.encode(sketch("50 20 30")).replace(",\n    \"verdicts\": []", "")
-    expect not older.contains("verdicts")
-    write_file("k.json", older)
-    desk = start("k.json")
-    press(desk, "K", "Nothing is judged")
-    press(desk, "fm", "This sum has no verdict")
-    press(desk, "w", "khipu-report-1.txt")
-    written = read_file("khipu-report-1.txt") else panic("it was written")
-    for part in ["3 cords", "No kept sum", "1 sum found: 0 kept, 0 rejected and 1 unjudged"] {
-      expect written.contains(part)
-    }
-
-    expect quit(desk) == 0 and read_file("k.json") == older
   })
 }
 
@@ -396,29 +432,7 @@ test "two desks that report at once get a file each" with scenarios {
   })
 }
 
-test "a refused move makes no file" with scenarios {
-  scenarios.run(main, autostart: false, () => {
-    desk = start("--sample")
-    press(desk, "<", "no neighbor on its left")
-    press(desk, "{end}>", "no neighbor on its right")
-    expect quit(desk) == 0 and read_file("invented-sample.json") is none
-  })
-}
-
-test "moved cords are saved, and the sample is still labeled" with scenarios {
-  scenarios.run(main, autostart: false, () => {
-    first = start("--sample")
-    press(first, "{right.repeat(14)}{up}>>", "P13 · blue")
-    expect quit(first) == 0
-
-    saved = file_format.decode(read_file("invented-sample.json") else panic("it was saved"))
-    was = sample.invented().cords
-    expect saved.cords == was[..14] + [was[15], was[16], was[14]]
-    second = start("--sample")
-    press(second, end, "P13 · blue")
-    expect screen(second).contains("INVENTED SAMPLE")
-  })
-}
+// ---- Terminals with few colors ----
 
 // The terminal's usual background may be black or white.
 fn blends_in(style: tui.Style) -> Bool {
