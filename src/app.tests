@@ -25,6 +25,15 @@ test "undoing and redoing a verdict, a comment and a forgetting each say so" {
     == ["▶ kept · stands", "P1 = P2 + P3", "50 = 20 + 30", "Comment: a comment"]
 }
 
+test "a forgetting that's undone names a removed cord, whose return says nothing" {
+  var sitting = after("50 20 30", ["fk", escape, "X", "Kz", escape, "u"])
+  expect sitting.notice() == "A forgetting was undone: removed = P1 + P2"
+  sitting.press("u")
+  expect sitting.notice() == "" and sitting.khipu().cords.size == 3
+  sitting.press("K")
+  expect sitting.panel() == ["▶ kept · stands", "P1 = P2 + P3", "50 = 20 + 30"]
+}
+
 test "only the sum is cut short" {
   sitting = after("400" + " 10".repeat(40), ["fkz", escape, "u"])
   expect sitting.notice()

@@ -3,7 +3,7 @@ import extra/tui
 import server/scenarios {
   HostProcess, becomes_true, read_file, remove_file, run_command, start_command, write_file,
 }
-import ./key_codes { clear_line, ctrl_c, end, escape, home, right, up }
+import ./key_codes { clear_line, ctrl_c, end, escape, home, page_down, page_up, right, up }
 import ./palette { Dye }
 import ./sitting { judged_twice }
 import ./sketch { sketch }
@@ -41,7 +41,7 @@ fn go_back(desk: HostProcess) {
   scenarios.wait(100ms)
 }
 
-// ---- Starting ----
+// ---- Starting and quitting ----
 
 test "it says so if there's no terminal" with scenarios {
   scenarios.run(main, autostart: false, () => {
@@ -64,6 +64,24 @@ test "a file that isn't a khipu is left alone" with scenarios {
   })
 }
 
+test "q only closes the help or a sum's terms, but quits from the judged sums" with scenarios {
+  scenarios.run(main, autostart: false, () => {
+    write_file("k.json", file_format.encode(sketch("50 20 30")))
+    desk = start("k.json")
+    press(desk, "?", "Help")
+    press(desk, "q", "p pendant")
+    press(desk, "f", "n next")
+    for (opening, closing) in [("\r", "q"), ("\r", "?"), ("?", "?")] {
+      press(desk, opening, "↑↓ scroll")
+      press(desk, closing, "n next")
+      expect screen(desk).contains("Possible sum 1 of 1")
+    }
+
+    press(desk, "K", "Nothing is judged")
+    expect quit(desk) == 0
+  })
+}
+
 // ---- Saving ----
 
 test "work is saved without asking, and reopens" with scenarios {
@@ -76,6 +94,17 @@ test "work is saved without asking, and reopens" with scenarios {
     for part in ["Your value: 6", "(doubted) 1 long knot of 5 turns", "Note: frayed"] {
       expect screen(second).contains(part)
     }
+  })
+}
+
+test "a note's line break is shown as ↵, and saved as it was typed" with scenarios {
+  scenarios.run(main, autostart: false, () => {
+    desk = start("k.json")
+    press(desk, "pnone\ntwo\rTUR 1\rNworn\nold\r", "saved")
+    expect screen(desk).contains("Note: one ↵ two") and screen(desk).starts_with("UR 1  worn ↵ old")
+
+    saved = read_file("k.json") else panic("it was saved")
+    expect file_format.decode(saved).note == "worn\nold" and not saved.contains("↵")
   })
 }
 
@@ -146,6 +175,23 @@ test "only looking writes nothing" with scenarios {
     write_file("terse.json", `{"khipu":{}}`)
     expect quit(start("new.json")) == 0 and read_file("new.json") is none
     expect quit(start("terse.json")) == 0 and read_file("terse.json") == `{"khipu":{}}`
+  })
+}
+
+test "paging through the sample stops at each end, and makes no file" with scenarios {
+  scenarios.run(main, autostart: false, () => {
+    desk = start("--sample")
+    press(desk, "", " P1 · ")
+    for (key, label) in [
+      (page_down, "P7"),
+      (page_down, "P13"),
+      (page_up, "P3s3"),
+      (page_up, "P1"),
+    ] {
+      press(desk, key, " {label} · ")
+    }
+
+    expect quit(desk) == 0 and read_file("invented-sample.json") is none
   })
 }
 

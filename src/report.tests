@@ -106,6 +106,20 @@ test "a cord with too many knots at a position has that as its reason, unless it
   expect sitting.report()[4] == "P1 color not recorded unknown broken, unusually knotted"
 }
 
+test "a cord that's broken and unreadable has both reasons, and its overrule isn't counted" {
+  sitting = after("", ["pev7\rxr"])
+  expect sitting.panel()[0]
+    == "Value unknown: broken and unreadable. Your 7 is kept, but isn't counted."
+  expect sitting.report()[4] == "P1 color not recorded unknown broken, unreadable, overruled"
+}
+
+test "a cord that's overruled as unknown has no other reason, even with too many knots" {
+  sitting = after("", ["pl12\rdv?\r"])
+  expect sitting.screen.lines().any(line => line.trim() == "value  unk.")
+  expect sitting.panel()[0] == "Your value: unknown (doubted). The knots propose no value."
+  expect sitting.report()[4] == "P1 color not recorded unknown doubted, overruled"
+}
+
 // The reason and the cautions in a line such as "Value unknown: broken and unreadable (doubted)."
 fn warnings_in(line: Str) -> List<Text> {
   var warnings = List<Text>()

@@ -126,6 +126,14 @@ test "Esc goes back to the match, which shows what was forgotten" {
   expect sitting.screen.contains("Possible sum 2 of 2 · unjudged")
 }
 
+test "a search from the list that finds nothing closes the list and the match" {
+  var sitting = after("20 30 7 50", ["FkKf"])
+  expect sitting.notice() == "No sums beside their cords. F looks farther."
+  expect sitting.screen.contains(" P4 · ") and sitting.screen.contains("d doubt")
+  expect not sitting.screen.contains("Judged sum") and sitting.app.desk.findings is none
+  expect listed(edit sitting) == ["▶ kept · stands", "P4 = P1 + P2", "50 = 20 + 30"]
+}
+
 table ListKey | text: Str {
   previous    | up
   next        | down
