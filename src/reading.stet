@@ -5,6 +5,13 @@ import ./khipu { Cluster, Cord, Knot, Observation }
 
 pub type Digit = Int where 0 <= it <= 9
 
+// A reason that a cord's value is unknown. The screen and the report both list these.
+pub table Flaw | text: Str {
+  broken       | "broken"
+  unreadable   | "unreadable"
+  overfull     | "a position comes to more than nine"
+}
+
 // A reason to trust a known value less.
 pub table Caveat | mark: Str | text: Str {
   doubted        | "?"       | "doubted"
@@ -38,7 +45,7 @@ pub fn digit(cluster: Cluster) -> Digit? {
   Digit.of(total)
 }
 
-pub fn is_damaged(observed: Observation) -> Bool { observed.is_broken or observed.is_unreadable }
+fn is_damaged(observed: Observation) -> Bool { observed.is_broken or observed.is_unreadable }
 
 // The reading that the program proposes.
 pub fn propose(observed: Observation) -> Nat? {
@@ -83,9 +90,22 @@ pub fn value(cord: Cord) -> Nat? {
   }
 }
 
-// The cord is unknown only because the knots at one of its positions come to more than nine.
-pub fn is_overfull(cord: Cord) -> Bool {
-  cord.overrule is none and not is_damaged(cord.observed) and propose(cord.observed) is none
+pub fn flaws(cord: Cord) -> List<Flaw> {
+  // Each unknown value has a reason, unless it's the researcher who called it unknown.
+  claim (value(cord) is none) == (not result.is_empty() or cord.overrule is some(:unknown))
+
+  Flaw.all.filter(flaw => flaw.applies_to(cord))
+}
+
+fn Flaw.applies_to(self, cord: Cord) -> Bool {
+  match self {
+    :broken => cord.observed.is_broken
+    :unreadable => cord.observed.is_unreadable
+    // The knots decide only if there's neither damage nor an overrule.
+    :overfull => cord.overrule is none
+      and not is_damaged(cord.observed)
+      and cord.observed.clusters.any(cluster => digit(cluster) is none)
+  }
 }
 
 // By the usual convention, units are one long or figure-eight knot, and higher places are single

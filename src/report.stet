@@ -1,6 +1,6 @@
 // Describes the khipu and its kept sums in plain text, for a paper. Nothing in it is cut short.
 import unicode
-import ./khipu { Cord, Khipu }
+import ./khipu { Khipu }
 import ./reading
 import ./review { Review, Standing }
 import ./search
@@ -26,21 +26,11 @@ fn cord_table(khipu: Khipu, labels: [Text]) -> Text {
   var rows: List<List<Text>> = [["Cord", "Color", "Value", "Marks"]]
   for at, cord in khipu.cords {
     value: Text = if reading.value(cord.value) is some(number) { "{number}" } else { "unknown" }
-    rows.push([labels[at], wording.color(cord.observed), value, marks(cord.value)])
+    rows.push([labels[at], wording.color(cord.observed), value, wording.marks(cord.value)])
   }
 
   count = khipu.cords.size.with_noun("cord", "cords")
   "{count}, from left to right\n" + unicode.format_table(rows, [])
-}
-
-fn marks(cord: Cord) -> Text {
-  var words = List<Text>()
-  if reading.is_overfull(cord) { words.push(wording.overfull_reason) }
-  if cord.observed.is_broken { words.push("broken") }
-  if cord.observed.is_unreadable { words.push("unreadable") }
-  caveats = wording.caveat_words(cord)
-  if not caveats.is_empty() { words.push(caveats) }
-  words.join(", ")
 }
 
 fn kept_sums(khipu: Khipu, labels: [Text], kept: [Standing]) -> Text {

@@ -1,11 +1,9 @@
 // Describes cords, their readings and their sums in words.
 import ./khipu { Cluster, Cord, Khipu, Knot, Observation }
 import ./picture
-import ./reading
+import ./reading { Caveat }
 import ./search { Match }
 import ./verdict { SumCords, Verdict }
-
-pub const overfull_reason = "a position comes to more than nine"
 
 pub fn title(khipu: Khipu) -> Str {
   if khipu.title.is_empty() { "Untitled khipu" } else { khipu.title }
@@ -15,38 +13,41 @@ pub fn color(observed: Observation) -> Str {
   if observed.color.is_empty() { "color not recorded" } else { observed.color }
 }
 
-// Says what the cord is counted as, and why.
+// Says what the cord is counted as, and why. It has the same warnings as `marks`.
 pub fn value(cord: Cord) -> Text {
-  caveats = reading.caveats(cord).filter(caveat => caveat is not :overruled)
-  aside = if caveats.is_empty() { "" } else { " ({caveats.map(caveat => caveat.text).join(", ")})" }
-  if reading.is_damaged(cord.observed) {
+  // An overrule is spelled out below.
+  cautions = caveat_list(reading.caveats(cord).filter(caveat => caveat is not :overruled))
+  aside = if cautions.is_empty() { "" } else { " ({cautions})" }
+  reasons = flaw_words(cord)
+  if not reasons.is_empty() {
     guess = if cord.overrule is some(:number(digits)) {
       " Your {digits} is kept, but isn't counted."
     } else {
       ""
     }
 
-    return "Value unknown: {damage(cord.observed)}{aside}.{guess}"
+    return "Value unknown: {reasons.join(" and ")}{aside}.{guess}"
   }
 
-  match (cord.overrule, reading.propose(cord.observed)) {
-    (none, some(proposed)) => "Proposed value {proposed}{aside}{working(cord.observed)}"
-    (none, none) => "Value unknown: {overfull_reason}{aside}."
-    (some(overrule), proposal) => {
-      yours = if overrule is :number(digits) { copy digits } else { "unknown" }
-      instead = if proposal is some(proposed) { "{proposed}" } else { "no value" }
-      "Your value: {yours}{aside}. The knots propose {instead}."
-    }
-  }
+  proposal = reading.propose(cord.observed).map(proposed => "{proposed}") else "no value"
+  overrule = cord.overrule else return "Proposed value {proposal}{aside}{working(cord.observed)}"
+  yours = if overrule is :number(digits) { copy digits } else { "unknown" }
+  "Your value: {yours}{aside}. The knots propose {proposal}."
 }
 
-fn damage(observed: Observation) -> Str {
-  match (observed.is_broken, observed.is_unreadable) {
-    (true, true) => "broken and unreadable"
-    (true, false) => "broken"
-    (false, _) => "unreadable"
-  }
+// Lists all of the cord's warnings, beginning with any reasons that its value is unknown.
+pub fn marks(cord: Cord) -> Text {
+  var words = flaw_words(cord)
+  cautions = caveat_words(cord)
+  if not cautions.is_empty() { words.push(cautions) }
+  words.join(", ")
 }
+
+fn flaw_words(cord: Cord) -> List<Text> { reading.flaws(cord).map(flaw => copy flaw.text) }
+
+pub fn caveat_words(cord: Cord) -> Text { caveat_list(reading.caveats(cord)) }
+
+fn caveat_list(caveats: [Caveat]) -> Text { caveats.map(caveat => caveat.text).join(", ") }
 
 fn working(observed: Observation) -> Text {
   if observed.clusters.is_empty() { return ": no knots" }
@@ -83,10 +84,6 @@ fn label(place: Size?, labels: [Text]) -> Text {
 
 pub fn arithmetic(found: Match) -> Text {
   "{found.total().value} = {found.addends().map(term => "{term.value}").join(" + ")}"
-}
-
-pub fn caveat_words(cord: Cord) -> Text {
-  reading.caveats(cord).map(caveat => caveat.text).join(", ")
 }
 
 // Names the match's cords whose values are less to be trusted, if it has any.
