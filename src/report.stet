@@ -38,16 +38,11 @@ fn kept_sums(khipu: Khipu, labels: [Text], kept: [Standing]) -> Text {
 
   var section = "Kept sums, which are only possibilities, since coincidences happen\n"
   for entry in kept {
-    given = khipu.verdicts[entry.index]
-    section.add("{wording.labeled_sum(given.cords, labels)}\n  {wording.arithmetic(entry.found)}\n")
-    if wording.weak_cords(khipu, entry.found, labels) is some(cords) {
-      section.add("  It rests on {cords}.\n")
-    }
+    lines = wording.judged_sum(khipu, khipu.verdicts[entry.index].value, entry.found, labels)
+    section.add("{lines[0].text}\n")
 
-    // Every line is indented, so that none can be taken for a sum of its own.
-    if wording.comment(given.value) is some(comment) {
-      section.add("  {comment.lines().join("\n    ")}\n")
-    }
+    // The rest are indented, so that no line of a comment can be taken for a sum of its own.
+    for line in lines[1..] { section.add("  {line.text.lines().join("\n    ")}\n") }
   }
 
   section

@@ -72,15 +72,9 @@ fn entry(khipu: Khipu, labels: [Text], reviewed: Review, place: Size, is_chosen:
 
     ui.column(width: :fill, () => {
       ui.label("{given.decision.name} · {state}", style: Style { bold: true, reverse: is_chosen })
-      ui.text(wording.labeled_sum(given.cords, labels))
-      if standing is some(stands) {
-        ui.text(wording.arithmetic(stands.found))
-        if wording.weak_cords(khipu, stands.found, labels) is some(cords) {
-          ui.text("It rests on {cords}.", style: Style { color: :yellow })
-        }
+      for line in wording.judged_sum(khipu, given.value, standing?.found, labels) {
+        ui.text(line.text, style: if line.is_warning { Style { color: :yellow } } else { Style {} })
       }
-
-      if wording.comment(given.value) is some(comment) { ui.text(comment) }
     })
   })
 }

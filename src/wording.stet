@@ -82,7 +82,7 @@ fn label(place: Size?, labels: [Text]) -> Text {
   if place is some(at) { labels[at] } else { "removed" }
 }
 
-pub fn arithmetic(found: Match) -> Text {
+fn arithmetic(found: Match) -> Text {
   "{found.total().value} = {found.addends().map(term => "{term.value}").join(" + ")}"
 }
 
@@ -98,4 +98,21 @@ pub fn weak_cords(khipu: Khipu, found: Match, labels: [Text]) -> Text? {
 
 pub fn comment(verdict: Verdict) -> Text? {
   if verdict.comment.is_empty() { none } else { "Comment: {verdict.comment}" }
+}
+
+pub data SumLine { text: Text, is_warning: Bool = false }
+
+// What the list and the report say of a judged sum, starting with its labels. `standing` is its
+// match, or none if it has lapsed.
+pub fn judged_sum(khipu: Khipu, given: Verdict, standing: Match?, labels: [Text]) -> List<SumLine> {
+  var lines: List<SumLine> = [SumLine { text: labeled_sum(given.cords, labels) }]
+  if standing is some(found) {
+    lines.push(SumLine { text: arithmetic(found) })
+    if weak_cords(khipu, found, labels) is some(cords) {
+      lines.push(SumLine { text: "It rests on {cords}.", is_warning: true })
+    }
+  }
+
+  if comment(given) is some(text) { lines.push(SumLine { text }) }
+  lines
 }
