@@ -5,6 +5,7 @@ import ./app { App }
 import ./desk { Findings }
 import ./keys { is_typed }
 import ./khipu { Khipu }
+import ./panel
 import ./search { Match, Term }
 import ./verdict { Verdict }
 import ./wording
@@ -18,13 +19,13 @@ pub const second_hints =
 // The panel grows by up to this many rows for a comment.
 const max_comment_rows = 3
 
-pub fn summary(khipu: Khipu, findings: Findings, height: Size) {
+pub fn summary(khipu: Khipu, findings: Findings) {
   (found, labels) = (findings.current(), khipu.labels())
   comment = comment_on(khipu, found)
   room: ui.Length = if comment is none {
-    :fixed(height)
+    :fixed(panel.rows)
   } else {
-    :at_most(height + max_comment_rows)
+    :at_most(panel.rows + max_comment_rows)
   }
 
   ui.panel(

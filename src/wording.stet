@@ -13,6 +13,8 @@ pub fn color(observed: Observation) -> Str {
   if observed.color.is_empty() { "color not recorded" } else { observed.color }
 }
 
+pub fn on_one_line(note: Str) -> Text { note.lines().join(" ↵ ") }
+
 // Says what the cord is counted as, and why. It has the same warnings as `marks`.
 pub fn value(cord: Cord) -> Text {
   // An overrule is spelled out below.
