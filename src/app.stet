@@ -10,7 +10,8 @@ import ./verdict { Decision, SumCords }
 import ./wording
 
 pub type Mode =
-  | browsing
+  | transcribing
+  | viewing_match
   | choosing_turns
   | choosing_color(Field)
   | typing(Field)
@@ -24,7 +25,7 @@ pub type SaveStatus = no_file | saving | saved | failed(Text)
 // can't reach files, so it sets `wants_report`, and main writes the report.
 pub data App {
   desk: Desk,
-  mode: Mode = :browsing,
+  mode: Mode = :transcribing,
   draft: Text = "",
   notice: Text = "",
   save_status: SaveStatus = :no_file,
@@ -32,12 +33,30 @@ pub data App {
   color_support: ColorSupport = :true_color,
 }
 
-pub fn App.new(take khipu: Khipu) -> App { App { desk: Desk.new(khipu) } }
+// A match is open while it's viewed, and never while cords are transcribed.
+pub spec fn App.is_consistent(self) -> Bool {
+  match @mode {
+    :transcribing => @desk.findings is none
+    :viewing_match => @desk.findings is not none
+    else => true
+  }
+}
+
+pub fn App.new(take khipu: Khipu) -> App {
+  claim result.is_consistent()
+
+  App { desk: Desk.new(khipu) }
+}
+
+// Leaves a question, a page or the list, for the match if one is open.
+pub fn App.go_back(edit self) {
+  @mode = if @desk.findings is none { :transcribing } else { :viewing_match }
+}
 
 // Makes the edit, or says why it can't. Either way, any question has been answered.
 pub fn App.apply(edit self, change: Edit) {
-  @mode = :browsing
   @desk.apply(change) catch refusal { @notice = refusal.message }
+  @go_back()
 }
 
 pub fn App.remove_cord(edit self) {
@@ -120,8 +139,8 @@ fn App.announce(edit self, step: JudgedStep?, done: Str) {
 }
 
 pub fn App.find_sums(edit self, reach: Reach) {
-  @mode = :browsing
   @desk.find_sums(reach)
+  @go_back()
   if @desk.findings is not none { return }
 
   @notice = match reach {
@@ -133,6 +152,11 @@ pub fn App.find_sums(edit self, reach: Reach) {
   if unknown > 0 {
     @notice.add(" Left out: {unknown.with_noun("unknown cord", "unknown cords")}.")
   }
+}
+
+pub fn App.close_match(edit self) {
+  @desk.close_findings()
+  @mode = :transcribing
 }
 
 pub fn App.judge_match(edit self, decision: Decision) {

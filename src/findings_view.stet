@@ -90,7 +90,7 @@ pub fn step(edit app: App) {
   if is_typed('m') { app.comment_on_match() }
   if is_typed('z') { app.forget_match() }
   if ui.is_pressed(:enter) { app.mode = :listing_terms }
-  if ui.is_pressed(:escape) { app.desk.close_findings() }
+  if ui.is_pressed(:escape) { app.close_match() }
 }
 
 // Lists a match of any length, as a column to add up, and then its whole comment.

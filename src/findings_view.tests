@@ -92,7 +92,7 @@ test "a comment is edited like a note, and outlasts a change of verdict" {
 
 test "a sum with no verdict has none to comment on or forget" {
   sitting = after("50 20 30", ["f", each("m", "z")])
-  expect sitting.screen.contains("This sum has no verdict") and sitting.app.mode is :browsing
+  expect sitting.screen.contains("This sum has no verdict") and sitting.app.mode is :viewing_match
   expect sitting.khipu() == sketch("50 20 30")
 }
 

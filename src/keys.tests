@@ -87,7 +87,7 @@ test "each key makes its own edit and no other, even on a damaged cord" {
   var expected = copy sitting.app.desk
   expected.apply(change)
   sitting.press(keys)
-  expect sitting.app.desk == expected and sitting.app.mode is :browsing
+  expect sitting.app.desk == expected and sitting.app.mode is :transcribing
 }
 
 test "looking, searching and canceled questions leave the record alone" {
@@ -113,11 +113,11 @@ test "no keys edit anything but verdicts until the matches are closed" (choices:
     var khipu = sitting.khipu()
     while not khipu.verdicts.is_empty() { khipu.forget(0) }
     expect khipu == sketch("50 20 30 7 37")
-      and sitting.app.mode is :browsing
-        | :typing(:comment)
-        | :listing_terms
-        | :listing_verdicts(_)
-        | :help
+    expect match sitting.app.mode {
+      :transcribing => sitting.app.desk.findings is none
+      :viewing_match => sitting.app.desk.findings is not none
+      else => sitting.app.mode is :typing(:comment) | :listing_terms | :listing_verdicts(_) | :help
+    }
   }
 }
 

@@ -24,7 +24,7 @@ pub fn choose_turns(edit app: App) {
   }
 
   if is_typed('t') { app.ask(:typing(:turns)) }
-  if ui.is_pressed(:escape) { app.mode = :browsing }
+  if ui.is_pressed(:escape) { app.go_back() }
 }
 
 pub fn choose_color(edit app: App, field: Field) {
@@ -41,7 +41,7 @@ pub fn choose_color(edit app: App, field: Field) {
 
   if keys.is_backspace() { app.answer(field, "") }
   if is_typed('t') { app.ask(:typing(field)) }
-  if ui.is_pressed(:escape) { app.mode = :browsing }
+  if ui.is_pressed(:escape) { app.go_back() }
 }
 
 // One of only 16 colors may be the terminal's own background, so the swatch then lies on the cloth.
@@ -70,5 +70,5 @@ pub fn type_in(edit app: App, field: Field) {
     if field.rows > 1 { "Enter keep  Ctrl-J new line" } else { "Enter keep" },
     "Esc cancel",
   )
-  if ui.is_pressed(:escape) { app.mode = :browsing }
+  if ui.is_pressed(:escape) { app.go_back() }
 }

@@ -36,7 +36,7 @@ test "a long knot has just the turns that were typed" {
   }
 
   expect sitting.first().clusters == [Cluster { knots: [:long(turns)] }]
-  expect sitting.app.mode is :browsing
+  expect sitting.app.mode is :transcribing
 }
 
 test "one turn is refused, and stays to be corrected" {
@@ -94,7 +94,7 @@ test "opening a field and accepting it changes nothing" (text: Text) {
   before = sitting.khipu()
   sitting.session.send_keys("n\rct\rT\rN\r")
   sitting.render()
-  expect sitting.khipu() == before and sitting.app.mode is :browsing
+  expect sitting.khipu() == before and sitting.app.mode is :transcribing
 }
 
 test "a value is overruled and restored, and the knots stay" {

@@ -24,6 +24,9 @@ pub fn show(edit app: App) {
     has_same_record(app.desk.khipu.value, old app.desk.khipu.value)
   }
 
+  // No key leads to transcribing with a match still open, which the claim above would miss.
+  claim if old app.is_consistent() { app.is_consistent() }
+
   ui.intercept_keys(_ => {
     app.notice.clear()
     false
@@ -35,7 +38,8 @@ pub fn show(edit app: App) {
   }
 
   match app.mode {
-    :browsing => browse(edit app)
+    :transcribing => transcribe(edit app)
+    :viewing_match => view_match(edit app)
     :choosing_turns => questions.choose_turns(edit app)
     :choosing_color(field) => questions.choose_color(edit app, field)
     :typing(field) => questions.type_in(edit app, field)
@@ -46,8 +50,7 @@ pub fn show(edit app: App) {
 }
 
 spec fn is_judging(app: App) -> Bool {
-  app.mode is :typing(:comment) | :listing_verdicts(_)
-    or (app.mode is :browsing and app.desk.findings is not none)
+  app.mode is :viewing_match | :typing(:comment) | :listing_verdicts(_)
 }
 
 spec fn has_same_record(one: Khipu, other: Khipu) -> Bool {
@@ -58,21 +61,25 @@ spec fn has_same_record(one: Khipu, other: Khipu) -> Bool {
     and one.note == other.note
 }
 
-fn browse(edit app: App) {
-  if app.desk.findings is some(findings) {
-    findings_view.summary(app.desk.khipu.value, findings)
-    footer.show(app, findings_view.first_hints, findings_view.second_hints)
-    findings_view.step(edit app)
-  } else {
-    details.show(app.desk)
-    footer.show(
-      app,
-      "p pendant  b subsidiary  s single  l long  e figure-eight  c color  n note",
-      "d doubt  x broken  v value  f sums  K verdicts  w report  u undo  ? keys  q quit",
-    )
-    keys.transcribe(edit app)
-  }
+fn transcribe(edit app: App) {
+  details.show(app.desk)
+  footer.show(
+    app,
+    "p pendant  b subsidiary  s single  l long  e figure-eight  c color  n note",
+    "d doubt  x broken  v value  f sums  K verdicts  w report  u undo  ? keys  q quit",
+  )
+  keys.transcribe(edit app)
+  browse(edit app)
+}
 
+fn view_match(edit app: App) {
+  findings_view.summary(app.desk.khipu.value, app.desk.findings else panic("a match is open"))
+  footer.show(app, findings_view.first_hints, findings_view.second_hints)
+  findings_view.step(edit app)
+  browse(edit app)
+}
+
+fn browse(edit app: App) {
   keys.move_cursor(edit app)
   keys.search(edit app)
   keys.report(edit app)
@@ -91,7 +98,7 @@ fn list_verdicts(edit app: App, chosen: Size) {
   footer.show(app, verdicts_view.first_hints, verdicts_view.second_hints)
   keys.search(edit app)
   keys.report(edit app)
-  if ui.is_pressed(:escape) { app.mode = :browsing }
+  if ui.is_pressed(:escape) { app.go_back() }
   if is_typed('q') { ui.quit() }
 }
 
@@ -102,5 +109,5 @@ fn read_help(edit app: App) {
 
 fn page_footer(edit app: App) {
   footer.hints("↑↓ scroll  Esc back")
-  if ui.is_pressed(:escape) or is_typed('q') or is_typed('?') { app.mode = :browsing }
+  if ui.is_pressed(:escape) or is_typed('q') or is_typed('?') { app.go_back() }
 }
