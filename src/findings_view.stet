@@ -1,20 +1,12 @@
 // Shows one match at a time, with its arithmetic and its verdict.
 import extra/term_ui as ui
 import extra/tui { Style }
-import ./app { App }
 import ./desk { Findings }
-import ./keys { is_typed }
 import ./khipu { Khipu }
 import ./panel
 import ./search { Match, Term }
 import ./verdict { Verdict }
 import ./wording
-
-pub const first_hints =
-  "k keep  j reject  m comment  z forget  o next to judge  K verdicts  w report"
-
-pub const second_hints =
-  "n next  p previous  Enter every term  ←→ look  f/F search  Esc back  q quit"
 
 // The panel grows by up to this many rows for a comment.
 const max_comment_rows = 3
@@ -79,18 +71,6 @@ fn caution(khipu: Khipu, found: Match, labels: [Text]) -> Text {
     none => "The sum is exact, but it may be a coincidence."
     some(cords) => "It may be a coincidence, and rests on {cords}."
   }
-}
-
-pub fn step(edit app: App) {
-  if is_typed('n') or ui.is_pressed(:tab) { app.desk.step_findings(1) }
-  if is_typed('p') or ui.is_pressed(:tab, mods: :shift) { app.desk.step_findings(-1) }
-  if is_typed('o') { app.step_to_unjudged() }
-  if is_typed('k') { app.judge_match(:kept) }
-  if is_typed('j') { app.judge_match(:rejected) }
-  if is_typed('m') { app.comment_on_match() }
-  if is_typed('z') { app.forget_match() }
-  if ui.is_pressed(:enter) { app.mode = :listing_terms }
-  if ui.is_pressed(:escape) { app.close_match() }
 }
 
 // Lists a match of any length, as a column to add up, and then its whole comment.

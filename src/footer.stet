@@ -6,14 +6,14 @@ import ./app { App }
 pub const key_style = Style { color: :cyan, bold: true }
 
 // Two rows of hints. A notice takes the place of the first.
-pub fn show(app: App, first: Str, second: Str) {
+pub fn show(app: App, rows: [Str; 2]) {
   if app.notice.is_empty() {
-    hints(first)
+    hints(rows[0])
   } else {
     ui.label(app.notice, style: Style { color: :yellow, bold: true })
   }
 
-  hints(second)
+  hints(rows[1])
 }
 
 // One row. It takes pairs such as "p pendant", with two spaces between them.

@@ -12,7 +12,7 @@ import ./picture
 
 pub fn choose_turns(edit app: App) {
   panel.show("Long knot", () => ui.text("How many turns does it have?"))
-  footer.show(app, "2-9 turns  t type a larger number  1 begin typing 10 to 19", "Esc cancel")
+  footer.show(app, ["2-9 turns  t type a larger number  1 begin typing 10 to 19", "Esc cancel"])
   for turns in 2..=9 {
     if is_typed(Char(u8('0' + turns))) { app.apply(:mark(:tie(:long(turns)))) }
   }
@@ -34,7 +34,7 @@ pub fn choose_color(edit app: App, field: Field) {
     }
   })
 
-  footer.show(app, "t type another color  Backspace not recorded", "Esc cancel")
+  footer.show(app, ["t type another color  Backspace not recorded", "Esc cancel"])
   for dye in Dye.all {
     if is_typed(dye.key) { app.answer(field, dye.title) }
   }
@@ -65,10 +65,7 @@ pub fn type_in(edit app: App, field: Field) {
     if not field.advice.is_empty() { ui.label(field.advice, style: Style { dim: true }) }
   })
 
-  footer.show(
-    app,
-    if field.rows > 1 { "Enter keep  Ctrl-J new line" } else { "Enter keep" },
-    "Esc cancel",
-  )
+  accepting = if field.rows > 1 { "Enter keep  Ctrl-J new line" } else { "Enter keep" }
+  footer.show(app, [accepting, "Esc cancel"])
   if ui.is_pressed(:escape) { app.go_back() }
 }

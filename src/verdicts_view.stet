@@ -2,20 +2,20 @@
 import extra/term_ui as ui
 import extra/tui { Frame, Style }
 import ./app { App }
-import ./keys { is_typed }
 import ./khipu { Khipu }
 import ./review { Review }
 import ./wording
 
-pub const first_hints = "↑↓ choose  z forget  w report  PgUp/PgDn scroll"
-pub const second_hints = "f/F search  Esc back  q quit"
-
 const list_name = "verdicts"
 
-// `chosen` counts down the list, which has the standing sums and then the lapsed ones.
-pub fn show(edit app: App, chosen: Size) {
+// `chosen` counts down the list, which has the standing sums and then the lapsed ones. Returns the
+// index of the chosen sum's verdict, or none if nothing is judged.
+pub fn show(edit app: App, chosen: Size) -> Size? {
   khipu = app.desk.khipu
-  if khipu.verdicts.is_empty() { return show_none() }
+  if khipu.verdicts.is_empty() {
+    show_none()
+    return none
+  }
 
   (reviewed, labels, count) = (review.of(khipu.value), khipu.labels(), khipu.verdicts.size)
   heading = "Judged sum {chosen + 1} of {count} · even a kept sum is only a possibility"
@@ -29,14 +29,9 @@ pub fn show(edit app: App, chosen: Size) {
     if ui.has_changed("in view", "{first} {end}") and first < end {
       app.mode = :listing_verdicts(min(chosen.clamp(first, end - 1), count - 1))
     }
-
-    if ui.is_pressed(:up) { choose(edit app, chosen - 1) }
-    if ui.is_pressed(:down) { choose(edit app, chosen + 1) }
-    if is_typed('z') {
-      app.apply(:judgment(:forget(verdict_at(reviewed, chosen))))
-      choose(edit app, chosen)
-    }
   })
+
+  verdict_at(reviewed, chosen)
 }
 
 fn show_none() {
@@ -46,7 +41,7 @@ fn show_none() {
 }
 
 // The choice stops at each end of the list.
-fn choose(edit app: App, place: Int) {
+pub fn choose(edit app: App, place: Int) {
   chosen = max(min(place, app.desk.khipu.verdicts.size - 1), 0)
   app.mode = :listing_verdicts(chosen)
   ui.scroll_to(list_name, chosen)
