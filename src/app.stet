@@ -197,8 +197,11 @@ pub fn App.ask_about_cord(edit self, take mode: Mode) {
 }
 
 pub fn App.ask(edit self, take mode: Mode) {
-  if mode is :typing(field) { @draft = field.current(@desk) }
-  @mode = mode
+  if mode is :typing(field) { @start_typing(field, field.current(@desk)) } else { @mode = mode }
+}
+
+pub fn App.start_typing(edit self, field: Field, take draft: Text) {
+  (@mode, @draft) = (:typing(field), draft)
 }
 
 // An answer that doesn't suit the field is left on the screen, to be corrected.

@@ -18,11 +18,7 @@ pub fn choose_turns(edit app: App) {
   }
 
   // No long knot has one turn, so a 1 can only begin a larger number.
-  if is_typed('1') {
-    app.ask(:typing(:turns))
-    app.draft = "1"
-  }
-
+  if is_typed('1') { app.start_typing(:turns, "1") }
   if is_typed('t') { app.ask(:typing(:turns)) }
   if ui.is_pressed(:escape) { app.go_back() }
 }
