@@ -1,47 +1,46 @@
 // Shows one match at a time, with its arithmetic and its verdict.
 import extra/term_ui as ui
 import extra/tui { Style }
-import ./desk { Findings }
+import ./desk { Desk, Findings }
 import ./khipu { Khipu }
 import ./panel
 import ./search { Match, Term }
-import ./verdict { Verdict }
 import ./wording
 
 // The panel grows by up to this many rows for a comment.
 const max_comment_rows = 3
 
-pub fn summary(khipu: Khipu, findings: Findings) {
-  (found, labels) = (findings.current(), khipu.labels())
-  comment = comment_on(khipu, found)
+// The match that's open, and what has been said about it.
+data OpenMatch { found: Match, heading: Text, comment: Text? }
+
+fn OpenMatch.new(desk: Desk) -> OpenMatch {
+  findings = desk.findings else panic("a match is open")
+  verdict = desk.shown_verdict().map(index => desk.khipu.verdicts[index])
+  OpenMatch {
+    found: findings.current(),
+    heading: heading_for(findings, verdict?.decision.name else "unjudged"),
+    comment: if verdict is some(given) { wording.comment(given.value) } else { none },
+  }
+}
+
+pub fn summary(desk: Desk) {
+  OpenMatch { found, heading, comment } = OpenMatch(desk)
+  (khipu, labels) = (desk.khipu.value, desk.khipu.labels())
   room: ui.Length = if comment is none {
     :fixed(panel.rows)
   } else {
     :at_most(panel.rows + max_comment_rows)
   }
 
-  ui.panel(
-    heading(khipu, findings),
-    height: room,
-    () => ui.with_size(height: :fit, (columns, _) => {
-      ui.label(equation(found, columns, term => copy labels[term.cord]))
-      ui.label(equation(found, columns, term => "{term.value}"), style: Style { bold: true })
-      ui.label(caution(khipu, found, labels), style: Style { color: :yellow })
-      if comment is some(text) { ui.text(text) }
-    }),
-  )
+  ui.panel(heading, height: room, () => ui.with_size(height: :fit, (columns, _) => {
+    ui.label(equation(found, columns, term => copy labels[term.cord]))
+    ui.label(equation(found, columns, term => "{term.value}"), style: Style { bold: true })
+    ui.label(caution(khipu, found, labels), style: Style { color: :yellow })
+    if comment is some(text) { ui.text(text) }
+  }))
 }
 
-fn comment_on(khipu: Khipu, found: Match) -> Text? {
-  wording.comment((try verdict_on(khipu, found)).value)
-}
-
-fn verdict_on(khipu: Khipu, found: Match) -> Frozen<Verdict>? {
-  khipu.verdicts[try khipu.find_verdict(found.cords())]
-}
-
-fn heading(khipu: Khipu, findings: Findings) -> Text {
-  decision = verdict_on(khipu, findings.current())?.decision.name else "unjudged"
+fn heading_for(findings: Findings, decision: Str) -> Text {
   scope = match findings.reach {
     :beside => "runs beside their cords"
     :anywhere => "runs anywhere in the row"
@@ -74,13 +73,13 @@ fn caution(khipu: Khipu, found: Match, labels: [Text]) -> Text {
 }
 
 // Lists a match of any length, as a column to add up, and then its whole comment.
-pub fn every_term(khipu: Khipu, findings: Findings) {
-  (found, labels) = (findings.current(), khipu.labels())
+pub fn every_term(desk: Desk) {
+  OpenMatch { found, heading, comment } = OpenMatch(desk)
+  (khipu, labels) = (desk.khipu.value, desk.khipu.labels())
   terms = found.addends() + [found.total()]
   width = "{found.total().value}".size
-  comment = comment_on(khipu, found)
   count = terms.size + if comment is none { 0 } else { 1 }
-  ui.panel(heading(khipu, findings), height: :fill, () => ui.scroll_list("terms", count, at => {
+  ui.panel(heading, height: :fill, () => ui.scroll_list("terms", count, at => {
     if at == terms.size and comment is some(text) { return ui.text(text) }
     term = terms[at]
     caveats = wording.caveat_words(khipu.cords[term.cord].value)

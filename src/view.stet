@@ -43,7 +43,7 @@ pub fn show(edit app: App) {
       keys.while_transcribing(edit app)
     }
     :viewing_match => {
-      findings_view.summary(app.desk.khipu.value, app.desk.findings else panic("a match is open"))
+      findings_view.summary(app.desk)
       footer.show(app, keys.match_hints)
       keys.on_match(edit app)
     }
@@ -51,10 +51,7 @@ pub fn show(edit app: App) {
     :choosing_color(field) => questions.choose_color(edit app, field)
     :typing(field) => questions.type_in(edit app, field)
     :listing_terms => {
-      findings_view.every_term(
-        app.desk.khipu.value,
-        app.desk.findings else panic("a match is open"),
-      )
+      findings_view.every_term(app.desk)
       footer.hints(keys.page_hints)
       keys.on_page(edit app)
     }
