@@ -1,8 +1,8 @@
 // The state of the interface: the desk, and what the user is being asked or told.
-import colors { ColorSupport }
 import ./desk { Desk, Edit }
 import ./field { Field }
 import ./khipu { Khipu }
+import ./palette { Palette }
 import ./reading
 import ./search
 import ./sums { Reach }
@@ -30,7 +30,7 @@ pub data App {
   notice: Text = "",
   save_status: SaveStatus = :no_file,
   wants_report: Bool = false,
-  color_support: ColorSupport = :true_color,
+  palette: Palette = Palette {},
 }
 
 // A match is open while it's viewed, and never while cords are transcribed.

@@ -10,6 +10,7 @@ import extra/term_ui as ui
 import ./app { App }
 import ./file_format
 import ./khipu { Khipu }
+import ./palette { Palette }
 import ./patient_screen { Backlog, HeldOutput, PatientOutput, PatientScreen }
 import ./report
 import ./sample
@@ -73,7 +74,7 @@ fn write_report(edit app: App) {
 }
 
 fn run_view(edit state: State) -> ui.Ending {
-  state.app.color_support = ScreenIo.palette()
+  state.app.palette = Palette(ScreenIo.palette())
   ui.run(
     edit state,
     ui.Options { uses_mouse: false },

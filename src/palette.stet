@@ -1,8 +1,9 @@
-// The colors that one key records. A color is stored as text, so any other can be typed in.
+// The colors that one key records, and how this terminal draws them. A color is stored as text, so
+// any other can be typed in.
 import colors { ColorSupport }
 import extra/tui { Color }
 
-pub table Dye  | key: Char | title: Str     | shade: u8 {
+pub table Dye  | key: Char | title: Str     | color_number: u8 {
   white        | 'w'       | "white"        | 231
   yellow       | 'y'       | "yellow"       | 221
   light_brown  | 'l'       | "light brown"  | 180
@@ -15,21 +16,40 @@ pub table Dye  | key: Char | title: Str     | shade: u8 {
   black        | 'k'       | "black"        | 16
 }
 
-// With only 16 colors, the cloth behind the cords comes out black, so black is drawn dark gray.
-pub fn Dye.color(self, support: ColorSupport) -> Color {
-  :numbered(if self is :black and support is :ansi16 { 8 } else { @shade })
-}
+// The picture has its own background, so that white and black cords show on a light or dark screen.
+pub const cloth = Color.numbered(237)
 
 const unrecorded = Color.numbered(250)
 
-// Returns the color to draw at this step along a cord. One such as "white/red" alternates.
-pub fn shade(color: Str, step: Size, support: ColorSupport) -> Color {
-  plies = color.split('/').list()
-  name = plies[step % plies.size].trim()
-  dye = Dye.all.first_where(dye => dye.title.equals_no_case_ascii(name)) else return unrecorded
-  dye.color(support)
+// All that's drawn differently from one terminal to another. The defaults suit most.
+pub data Palette {
+  black: Color = :numbered(Dye.black.color_number),
+  swatch_background: Color = :usual,
 }
 
-expect shade("red", 0, :ansi256) == :numbered(203)
-expect shade("White / red", 2, :ansi256) == :numbered(231)
-expect shade("", 1, :ansi256) == unrecorded and shade("AB:MB", 0, :ansi256) == unrecorded
+// With only 16 colors, the cloth comes out black, so black is drawn dark gray. And any dye may come
+// out as the terminal's own background, so its swatch lies on the cloth.
+pub fn Palette.new(support: ColorSupport) -> Palette {
+  if support is :ansi16 {
+    Palette { black: :numbered(8), swatch_background: cloth }
+  } else {
+    Palette {}
+  }
+}
+
+pub fn Palette.color_of(self, dye: Dye) -> Color {
+  if dye is :black { @black } else { :numbered(dye.color_number) }
+}
+
+// Returns the color to draw at this step along a cord. One such as "white/red" alternates.
+pub fn Palette.color_along(self, recorded: Str, step: Size) -> Color {
+  plies = recorded.split('/').list()
+  name = plies[step % plies.size].trim()
+  dye = Dye.all.first_where(dye => dye.title.equals_no_case_ascii(name)) else return unrecorded
+  @color_of(dye)
+}
+
+expect Palette(:ansi256).color_along("red", 0) == :numbered(203)
+expect Palette(:ansi256).color_along("White / red", 2) == :numbered(231)
+expect Palette(:ansi256).color_along("", 1) == unrecorded
+expect Palette(:ansi256).color_along("AB:MB", 0) == unrecorded

@@ -1,10 +1,9 @@
 // Draws the khipu. Each cord has a column, and each position has a band across all of the cords, so
 // that units line up. The main cord and the values stay in view while the rest scrolls.
-import colors { ColorSupport }
-import extra/tui { Color, Frame, Style }
+import extra/tui { Frame, Style }
 import ./desk { Cursor, Desk }
 import ./khipu { Cluster, Cord, Khipu, Knot }
-import ./palette
+import ./palette { Palette, cloth }
 import ./reading
 
 const gutter_width = 7
@@ -20,8 +19,6 @@ const min_positions = 3
 // Nine knots, and the line between bands.
 const max_band_height = 10
 
-// The picture has its own background, so that white and black cords show on a light or dark screen.
-pub const cloth = Color.numbered(237)
 const plain = Style { color: :numbered(255), background: cloth }
 const faint = Style { color: :numbered(244), background: cloth }
 const accent = Style { color: :numbered(87), background: cloth, bold: true }
@@ -30,6 +27,7 @@ const addend_style = Style { color: :numbered(16), background: :numbered(114) }
 const other_total_style = Style { color: :numbered(220), background: cloth, bold: true }
 const warning = Style { color: :numbered(215), background: cloth, bold: true }
 
+// How the khipu goes on this terminal: where each part is, and in which colors.
 data Layout {
   // The cords in view.
   first: Size,
@@ -40,9 +38,10 @@ data Layout {
   bands_top: Size,
   // How many rows have scrolled up behind the main cord.
   scroll: Size,
+  palette: Palette,
 }
 
-fn Layout.new(desk: Desk, columns: Size, body_rows: Size) -> Layout {
+fn Layout.new(desk: Desk, columns: Size, body_rows: Size, palette: Palette) -> Layout {
   (khipu, cursor) = (desk.khipu.value, desk.cursor)
 
   // The last column has room for one digit of the count of cords beyond it. Any more need a margin.
@@ -64,6 +63,7 @@ fn Layout.new(desk: Desk, columns: Size, body_rows: Size) -> Layout {
     band_height,
     bands_top,
     scroll: max(cursor_bottom - body_rows, 0),
+    palette,
   }
 }
 
@@ -90,26 +90,30 @@ fn Layout.band_middle(self, position: Size) -> Int { @band_top(position) + (@ban
 fn Layout.branch_row(self, depth: Size) -> Int { depth - 1 - @scroll }
 fn Layout.end_row(self) -> Int { @band_top(0) + @band_height - 1 }
 
-pub fn draw(edit frame: Frame, desk: Desk, support: ColorSupport) {
+fn Layout.dyed(self, color: Str, step: Size) -> Style {
+  Style { ..plain, color: @palette.color_along(color, step) }
+}
+
+pub fn draw(edit frame: Frame, desk: Desk, palette: Palette) {
   khipu = desk.khipu.value
   var body = Frame.new((frame.columns, max(frame.rows - top_height - 1, 0)))
-  layout = Layout.new(desk, frame.columns, body.rows)
+  layout = Layout.new(desk, frame.columns, body.rows, palette)
   fill(edit frame)
   fill(edit body)
 
   draw_dividers(edit body, layout)
   for at in layout.first..layout.end {
-    draw_cord(edit body, layout, at, khipu.cords[at].value, role_of(desk, at).style, support)
+    draw_cord(edit body, layout, at, khipu.cords[at].value, role_of(desk, at).style)
   }
 
-  draw_branches(edit body, layout, khipu, support)
+  draw_branches(edit body, layout, khipu)
   draw_gutter(edit body, layout, desk.cursor)
   if not khipu.cords.is_empty() {
     body.put(layout.x(desk.cursor.cord) - 2, layout.band_middle(desk.cursor.position), "▶", accent)
   }
 
   frame.put_frame(0, top_height, body)
-  draw_main_cord(edit frame, layout, khipu, support)
+  draw_main_cord(edit frame, layout, khipu)
   draw_captions(edit frame, layout, desk)
 }
 
@@ -117,18 +121,12 @@ fn fill(edit frame: Frame) {
   for row in 0..frame.rows { frame.put(0, row, " ".repeat(frame.columns), plain) }
 }
 
-fn dyed(color: Str, step: Size, support: ColorSupport) -> Style {
-  Style { ..plain, color: palette.shade(color, step, support) }
-}
-
-fn draw_main_cord(edit frame: Frame, layout: Layout, khipu: Khipu, support: ColorSupport) {
-  for x in 0..frame.columns {
-    frame.put(x, 1, "━", dyed(khipu.main_cord_color, x, support))
-  }
+fn draw_main_cord(edit frame: Frame, layout: Layout, khipu: Khipu) {
+  for x in 0..frame.columns { frame.put(x, 1, "━", layout.dyed(khipu.main_cord_color, x)) }
 
   for at in layout.first..layout.end {
     if khipu.cords[at].depth == 0 {
-      frame.put(layout.x(at), 1, "┯", dyed(khipu.main_cord_color, 0, support))
+      frame.put(layout.x(at), 1, "┯", layout.dyed(khipu.main_cord_color, 0))
     }
   }
 
@@ -161,24 +159,17 @@ pub fn place_value(position: Size) -> Text {
   if position <= 3 { "×1" + "0".repeat(position) } else { "×10^{position}" }
 }
 
-fn draw_cord(
-  edit body: Frame,
-  layout: Layout,
-  at: Size,
-  cord: Cord,
-  knot_style: Style,
-  support: ColorSupport,
-) {
+fn draw_cord(edit body: Frame, layout: Layout, at: Size, cord: Cord, knot_style: Style) {
   (x, observed) = (layout.x(at), cord.observed)
   strand = if observed.is_unreadable { "▒" } else { "│" }
   for row in max(layout.branch_row(cord.depth) + 1, 0)..min(layout.end_row(), body.rows) {
-    body.put(x, row, strand, dyed(observed.color, row, support))
+    body.put(x, row, strand, layout.dyed(observed.color, row))
   }
 
   if observed.is_broken {
     body.put(x, layout.end_row(), "╳", warning)
   } else {
-    body.put(x, layout.end_row(), "╵", dyed(observed.color, 0, support))
+    body.put(x, layout.end_row(), "╵", layout.dyed(observed.color, 0))
   }
 
   if not observed.note.is_empty() { body.put(x + 1, layout.end_row(), "¶", plain) }
@@ -217,7 +208,7 @@ fn cluster_lines(cluster: Cluster, rows: Size) -> List<Text> {
 }
 
 // Joins each subsidiary to the one before it, or to its parent if it's the first.
-fn draw_branches(edit body: Frame, layout: Layout, khipu: Khipu, support: ColorSupport) {
+fn draw_branches(edit body: Frame, layout: Layout, khipu: Khipu) {
   for at in layout.first..khipu.cords.size {
     cord = khipu.cords[at]
     if cord.depth == 0 { continue }
@@ -227,9 +218,9 @@ fn draw_branches(edit body: Frame, layout: Layout, khipu: Khipu, support: ColorS
 
     row = layout.branch_row(cord.depth)
     line = "─".repeat((at - from) * column_width - 1) + if at < layout.end { "╮" } else { "─" }
-    body.put(layout.x(from) + 1, row, line, dyed(cord.observed.color, 0, support))
+    body.put(layout.x(from) + 1, row, line, layout.dyed(cord.observed.color, 0))
     joint = if khipu.cords[from].depth < cord.depth { "├" } else { "┬" }
-    body.put(layout.x(from), row, joint, dyed(khipu.cords[from].observed.color, 0, support))
+    body.put(layout.x(from), row, joint, layout.dyed(khipu.cords[from].observed.color, 0))
   }
 }
 

@@ -2,7 +2,7 @@ import ./sketch { sketch }
 
 fn drawn(desk: Desk, columns: Size, rows: Size) -> Text {
   var frame = Frame.new((columns, rows))
-  draw(edit frame, desk, :true_color)
+  draw(edit frame, desk, Palette(:true_color))
   frame.text().lines().map(line => line.trim_end()).join("\n")
 }
 

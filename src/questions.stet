@@ -1,14 +1,12 @@
 // The three questions, each with the keys that answer it.
-import colors { ColorSupport }
 import extra/term_ui as ui
-import extra/tui { Color, Run, Style }
+import extra/tui { Run, Style }
 import ./app { App }
 import ./field { Field }
 import ./footer { key_style }
 import ./keys { is_typed }
-import ./palette { Dye }
+import ./palette { Dye, Palette }
 import ./panel
-import ./picture
 
 pub fn choose_turns(edit app: App) {
   panel.show("Long knot", () => ui.text("How many turns does it have?"))
@@ -26,7 +24,7 @@ pub fn choose_turns(edit app: App) {
 pub fn choose_color(edit app: App, field: Field) {
   panel.show(field.heading, () => {
     for dyes in Dye.all.chunks(4) {
-      ui.styled_text(dyes.flat_map(dye => swatch(dye, app.color_support)), wraps: false)
+      ui.styled_text(dyes.flat_map(dye => swatch(dye, app.palette)), wraps: false)
     }
   })
 
@@ -40,13 +38,12 @@ pub fn choose_color(edit app: App, field: Field) {
   if ui.is_pressed(:escape) { app.go_back() }
 }
 
-// One of only 16 colors may be the terminal's own background, so the swatch then lies on the cloth.
-fn swatch(dye: Dye, support: ColorSupport) -> List<Run> {
-  background: Color = if support is :ansi16 { picture.cloth } else { :usual }
+fn swatch(dye: Dye, palette: Palette) -> List<Run> {
+  background = palette.swatch_background
   [
     Run { text: "{dye.key}", style: key_style },
     Run { text: " ", style: Style { ..key_style, background } },
-    Run { text: "██", style: Style { color: dye.color(support), background } },
+    Run { text: "██", style: Style { color: palette.color_of(dye), background } },
     Run { text: " ", style: Style { background } },
     Run { text: dye.title.pad_end(14) },
   ]

@@ -33,7 +33,7 @@ pub fn show(edit app: App) {
 
   title_bar.show(app)
   if app.mode is not :listing_terms | :listing_verdicts(_) | :help {
-    ui.canvas((edit frame) => picture.draw(edit frame, app.desk, app.color_support))
+    ui.canvas((edit frame) => picture.draw(edit frame, app.desk, app.palette))
   }
 
   match app.mode {
