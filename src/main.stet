@@ -11,7 +11,9 @@ import ./app { App }
 import ./file_format
 import ./khipu { Khipu }
 import ./palette { Palette }
-import ./patient_screen { Backlog, HeldOutput, PatientOutput, PatientScreen }
+import ./patient_screen {
+  Backlog, ByteQueue, CarefulSuspend, DeferredWrites, FlushPermit, OneUsePermit,
+}
 import ./report
 import ./sample
 import ./storage { Storage }
@@ -86,6 +88,17 @@ fn run_view(edit state: State) -> ui.Ending {
   )
 }
 
+// Runs the view so that a stalled terminal can't freeze it. What isn't sent is left in the Backlog.
+fn run_without_blocking(edit state: State, screen: terminal.Screen) -> ui.Ending {
+  with FlushPermit = OneUsePermit {}, Stdout = DeferredWrites {} {
+    // ScreenIo is provided twice, since CarefulSuspend only wraps the terminal's own. Each provider
+    // calls those outside it, so the order matters.
+    with ScreenIo = screen.io() {
+      with ScreenIo = CarefulSuspend {} { run_view(edit state) }
+    }
+  }
+}
+
 fn save_or_rescue(edit state: State) -> Unsaved? {
   // It prints nothing, so it never waits for the terminal. While the screen is up, nor does the
   // log.
@@ -107,14 +120,12 @@ fn save_or_rescue(edit state: State) -> Unsaved? {
 
 // Takes over the terminal, runs the view until it ends, and then puts the terminal back.
 fn run_on_screen(edit state: State) -> u8 {
-  (ending, received) = terminal.full_screen(time_to_stop, screen => with Backlog = HeldOutput {} {
-    ended = with Stdout = PatientOutput {}, ScreenIo = screen.io(), ScreenIo = PatientScreen {} {
-      run_view(edit state)
-    }
+  (ending, received) = terminal.full_screen(time_to_stop, screen => with Backlog = ByteQueue {} {
+    ended = run_without_blocking(edit state, screen)
 
     // The work is kept however the session ended, and before anything blocks on the terminal.
     state.unsaved = as_cleanup(() => save_or_rescue(edit state))
-    patient_screen.release()
+    patient_screen.write_backlog()
     ended
   }) catch e {
     return io.report(1, "khipu: can't use the terminal: {e}")

@@ -1,31 +1,43 @@
 // Keeps a terminal that has stopped taking output from freezing the program. An ordinary write
 // blocks every task until the terminal takes it, so a signal would end the program before it could
 // save. Here those writes are held back, and go out with the next frame, whose wait a signal ends.
+//
+// Output passes through three layers, which main.run_on_screen provides:
+// 1. CarefulSuspend is the ScreenIo that the widgets call. It changes only what Ctrl-Z does.
+// 2. The terminal's own ScreenIo turns those calls into writes to Stdout.
+// 3. DeferredWrites is that Stdout. It keeps what would block in the Backlog.
 import screen_io { ScreenIo }
 import system { Stdout }
 import tasks
 
-pub shared port Backlog = HeldOutput { add, take_all, set_suspending, take_suspending }
+// The bytes that the terminal hasn't been sent yet.
+pub shared port Backlog = ByteQueue { add, take_all }
 
-pub data HeldOutput { bytes: List<u8> = [], is_suspending: Bool = false }
+pub data ByteQueue { bytes: List<u8> = [] }
 
-fn HeldOutput.add(edit self, more: [u8]) { @bytes.extend(more) }
-fn HeldOutput.take_all(edit self) -> List<u8> { replace(edit @bytes, []) }
-fn HeldOutput.set_suspending(edit self, is_suspending: Bool) { @is_suspending = is_suspending }
-fn HeldOutput.take_suspending(edit self) -> Bool { replace(edit @is_suspending, false) }
+fn ByteQueue.add(edit self, more: [u8]) { @bytes.extend(more) }
+fn ByteQueue.take_all(edit self) -> List<u8> { replace(edit @bytes, []) }
 
-// Writes what's held. This blocks until the terminal has taken it.
-pub fn release() { Stdout.write(Backlog.take_all()) }
+// This blocks until the terminal has taken all of it.
+pub fn write_backlog() { Stdout.write(Backlog.take_all()) }
 
-// Provide this outside the screen's own ScreenIo, so that it gets what that writes.
-pub data PatientOutput {}
+// How CarefulSuspend tells DeferredWrites that one flush may block.
+pub shared port FlushPermit = OneUsePermit { grant, revoke, use_up }
 
-pub PatientOutput is Stdout {
+pub data OneUsePermit { is_granted: Bool = false }
+
+fn OneUsePermit.grant(edit self) { @is_granted = true }
+fn OneUsePermit.revoke(edit self) { @is_granted = false }
+fn OneUsePermit.use_up(edit self) -> Bool { replace(edit @is_granted, false) }
+
+pub data DeferredWrites {}
+
+pub DeferredWrites is Stdout {
   fn write(self, data: [u8]) { Backlog.add(data) }
 
   fn flush(self) -> Stdout.flush {
-    if not Backlog.take_suspending() { return :done }
-    release()
+    if not FlushPermit.use_up() { return :done }
+    write_backlog()
     Stdout.flush()
   }
 
@@ -47,10 +59,9 @@ pub PatientOutput is Stdout {
   }
 }
 
-// Provide this inside the screen's own ScreenIo.
-pub data PatientScreen {}
+pub data CarefulSuspend {}
 
-pub PatientScreen is ScreenIo {
+pub CarefulSuspend is ScreenIo {
   forward size, palette, is_full_screen, hold, release, draw, write, read, wait_for_resize
 
   // The shell needs its screen back before the program stops, so that one flush can't be held. It's
@@ -63,9 +74,9 @@ pub PatientScreen is ScreenIo {
       :malformed => return :malformed
     }
 
-    Backlog.set_suspending(true)
+    FlushPermit.grant()
     outcome = ScreenIo.suspend()
-    Backlog.set_suspending(false)
+    FlushPermit.revoke()
     outcome
   }
 }
