@@ -1,15 +1,10 @@
 #!/usr/bin/env python3
 """Searches, judges and edits khipus of 2,000 pendants, more than any real one has, in the built program."""
-import fcntl
-import json
 import os
-import pty
 import random
-import select
-import struct
-import subprocess
-import termios
 import time
+
+from harness import ESCAPE, HOME, Terminal, read_khipu, write_khipu
 
 PENDANTS = 2000
 VERDICTS = 500
@@ -49,58 +44,45 @@ def count_sums(values):
     return count
 
 
-def press(keyboard, keys, expected):
-    started, shown = time.monotonic(), b""
-    os.write(keyboard, keys.encode())
-    while expected.encode() not in shown:
-        assert select.select([keyboard], [], [], 60)[0], f"no {expected!r} in {shown[-2000:]!r}"
-        shown += os.read(keyboard, 65536)
+def press(terminal, keys, expected):
+    started = time.monotonic()
+    terminal.type(keys)
+    terminal.wait_for(expected)
     print(f"{expected}: {time.monotonic() - started:.2f} s")
 
 
 def check(values):
     cords = [cord(value) for value in values]
-    with open("large.json", "w") as file:
-        json.dump({"khipu": {"cords": cords}}, file)
+    write_khipu("large.json", cords)
 
-    keyboard, terminal = pty.openpty()
-    fcntl.ioctl(terminal, termios.TIOCSWINSZ, struct.pack("4H", 50, 200, 0, 0))
-    settings = termios.tcgetattr(terminal)
-    program = subprocess.Popen([os.environ["PROGRAM"], "large.json"], stdin=terminal, stdout=terminal)
-    try:
-        press(keyboard, "", "P1 · white")
+    terminal = Terminal(columns=200, rows=50, seconds_to_wait=60)
+    with terminal.run("large.json") as program:
+        press(terminal, "", "P1 · white")
         sums = count_sums(values)
-        press(keyboard, "F", f"Possible sum 1 of {sums} ")
-        press(keyboard, "p", f"Possible sum {sums} of {sums} ")
-        press(keyboard, "n" + "kojo" * (VERDICTS // 2) + "K", f"Judged sum 1 of {VERDICTS} ")
-        press(keyboard, "w", "khipu-report-1.txt")
-        press(keyboard, "\x1b", f"Possible sum {VERDICTS + 1} of {sums} · unjudged")
-        press(keyboard, "\x1b", "Proposed value")
-        press(keyboard, "u", "A verdict was undone: P")
-        press(keyboard, "\x1b[H", "pendant")
-        press(keyboard, "U", "A verdict was redone: P")
+        press(terminal, "F", f"Possible sum 1 of {sums} ")
+        press(terminal, "p", f"Possible sum {sums} of {sums} ")
+        press(terminal, "n" + "kojo" * (VERDICTS // 2) + "K", f"Judged sum 1 of {VERDICTS} ")
+        press(terminal, "w", "khipu-report-1.txt")
+        press(terminal, ESCAPE, f"Possible sum {VERDICTS + 1} of {sums} · unjudged")
+        press(terminal, ESCAPE, "Proposed value")
+        press(terminal, "u", "A verdict was undone: P")
+        press(terminal, HOME, "pendant")
+        press(terminal, "U", "A verdict was redone: P")
 
         # A cord at the left end moves every cord of every verdict.
-        press(keyboard, "\x1b[H" + "A" * 20 + "X" * 19 + "r", "Value unknown: unreadable.")
-        press(keyboard, "X", "Removed 1 cord.")
+        press(terminal, HOME + "A" * 20 + "X" * 19 + "r", "Value unknown: unreadable.")
+        press(terminal, "X", "Removed 1 cord.")
 
         # The first pendant is carried through the judged sums, and then back.
-        press(keyboard, "\x1b[H" + ">" * 200 + "r", "Value unknown: unreadable.")
-        press(keyboard, "r" + "<" * 201, "This cord has no neighbor on its left")
-        press(keyboard, "\x1b[H" + "D" * 200 + "x", "Value unknown: broken.")
-        os.write(keyboard, b"q")
-        deadline = time.monotonic() + 60
-        while program.poll() is None and time.monotonic() < deadline:
-            if select.select([keyboard], [], [], 0.1)[0]:
-                os.read(keyboard, 65536)
-        assert program.poll() == 0
-    finally:
-        program.kill()
+        press(terminal, HOME + ">" * 200 + "r", "Value unknown: unreadable.")
+        press(terminal, "r" + "<" * 201, "This cord has no neighbor on its left")
+        press(terminal, HOME + "D" * 200 + "x", "Value unknown: broken.")
+        terminal.type("q")
+        assert terminal.wait_for_exit(program) == 0
 
-    assert termios.tcgetattr(terminal) == settings, "the terminal wasn't put back"
+    terminal.assert_put_back()
     cords[0]["observed"]["is_broken"] = True
-    with open("large.json") as file:
-        saved = json.load(file)["khipu"]
+    saved = read_khipu("large.json")
     assert saved["cords"] == cords
     assert [verdict["decision"] for verdict in saved["verdicts"]] == ["kept", "rejected"] * (VERDICTS // 2)
     for verdict in saved["verdicts"]:

@@ -1,50 +1,28 @@
 #!/usr/bin/env python3
 """Opens khipus through symbolic links in the built program, whose limits have to allow them."""
-import fcntl
 import itertools
-import json
 import os
-import pty
-import select
-import struct
-import subprocess
 import tempfile
-import termios
-import time
+
+from harness import Terminal, bare_cords, cords_in, write_khipu
 
 SAMPLE_CORDS = 17
 
 
-def add_pendant(arguments, folder, once_open=lambda: None, then=b""):
-    keyboard, terminal = pty.openpty()
-    fcntl.ioctl(terminal, termios.TIOCSWINSZ, struct.pack("4H", 24, 80, 0, 0))
-    command = [os.environ["PROGRAM"], *arguments]
-    program = subprocess.Popen(command, cwd=folder, stdin=terminal, stdout=terminal)
-    try:
-        shown, deadline = b"", time.monotonic() + 30
-        while program.poll() is None:
-            assert time.monotonic() < deadline, shown
-            if select.select([keyboard], [], [], 0.05)[0]:
-                shown += os.read(keyboard, 65536)
-            if b"quit" in shown:
-                once_open()
-                os.write(keyboard, b"p" + then + b"q")
-                shown = b""
-        return program.returncode
-    finally:
-        program.kill()
-        os.close(keyboard)
-        os.close(terminal)
+def add_pendant(arguments, folder, once_open=lambda: None, then=""):
+    terminal = Terminal()
+    with terminal.run(*arguments, cwd=folder) as program:
+        terminal.wait_for("quit")
+        once_open()
+        terminal.type(f"p{then}q")
+        exit_code = terminal.wait_for_exit(program)
+    terminal.close()
+    return exit_code
 
 
-def cords_in(path):
-    with open(path) as file:
-        return len(json.load(file)["khipu"]["cords"])
-
-
-def write_khipu(path, cords):
-    with open(path, "w") as file:
-        json.dump({"khipu": {"is_invented": True, "cords": [{"depth": 0}] * cords}}, file)
+def write_invented(path, cords):
+    """--sample opens only an invented khipu."""
+    write_khipu(path, bare_cords(cords), is_invented=True)
 
 
 def check(arguments, link, target, exists):
@@ -55,7 +33,7 @@ def check(arguments, link, target, exists):
     os.mkdir(f"{top}/drive")
     os.symlink(f"{top}/{target}", f"{home}/{link}")
     if exists:
-        write_khipu(real, 100)
+        write_invented(real, 100)
 
     case = (arguments, link, exists)
     assert add_pendant([word.format(home=home) for word in arguments], home) == 0, case
@@ -76,9 +54,9 @@ for exists in [True, False]:
 
 # The limits allow a rescue too, but it never goes through a link that has taken its name.
 os.mkdir("home")
-write_khipu("other.json", 7)
+write_invented("other.json", 7)
 os.symlink("../other.json", "home/rescued-khipu-1.json")
-assert add_pendant([], "home", lambda: write_khipu("home/khipu.json", 5)) == 1
+assert add_pendant([], "home", lambda: write_invented("home/khipu.json", 5)) == 1
 assert [cords_in(name) for name in ["other.json", "home/khipu.json"]] == [7, 5]
 assert cords_in("home/rescued-khipu-2.json") == 1
 
@@ -86,7 +64,7 @@ assert cords_in("home/rescued-khipu-2.json") == 1
 os.symlink("../other.json", "home/khipu-report-1.txt")
 os.symlink("../missing.txt", "home/khipu-report-2.txt")
 os.mkdir("home/khipu-report-3.txt")
-assert add_pendant([], "home", then=b"w") == 0
+assert add_pendant([], "home", then="w") == 0
 assert cords_in("other.json") == 7 and not os.path.exists("missing.txt")
 with open("home/khipu-report-4.txt") as report:
     assert "6 cords" in report.read()

@@ -1,26 +1,28 @@
 #!/usr/bin/env python3
 """Sends the built program a signal after its terminal has stalled, and checks that no work is lost."""
 import fcntl
-import json
 import multiprocessing
 import os
-import pty
 import select
 import signal
-import struct
-import subprocess
 import sys
 import tempfile
 import termios
 import time
 
+from harness import CTRL_C, CTRL_Z, ENTER_FULL_SCREEN, LEAVE_FULL_SCREEN, Terminal
+from harness import bare_cords, cords_in, write_khipu
+
 # The program gets five seconds, and then the runtime gives its last message five more.
 SECONDS_TO_END = 15
 
 
-def cords_in(path):
-    with open(path) as file:
-        return len(json.load(file)["khipu"]["cords"])
+def start_as_shell(terminal):
+    """Runs the program as a shell would, so that Ctrl-Z works."""
+    os.setsid()
+    signal.signal(signal.SIGTTOU, signal.SIG_IGN)
+    fcntl.ioctl(terminal.device, termios.TIOCSCTTY, 0)
+    return terminal.run("k.json", stderr=terminal.device, preexec_fn=take_foreground)
 
 
 def take_foreground():
@@ -30,59 +32,44 @@ def take_foreground():
 
 
 class Desk:
-    """The program, on a khipu of one cord. It's started as a shell would, so that Ctrl-Z works."""
+    """The running program, and how many cords it has accepted. Its methods are the steps of a case."""
 
-    def __init__(self):
-        with open("k.json", "w") as file:
-            json.dump({"khipu": {"cords": [{"depth": 0}]}}, file)
-        self.cords, self.is_replaced, self.is_stopped = 1, False, False
-        self.keyboard, self.terminal = pty.openpty()
-        fcntl.ioctl(self.terminal, termios.TIOCSWINSZ, struct.pack("4H", 24, 80, 0, 0))
-        os.setsid()
-        signal.signal(signal.SIGTTOU, signal.SIG_IGN)
-        fcntl.ioctl(self.terminal, termios.TIOCSCTTY, 0)
-        command = [os.environ["PROGRAM"], "k.json"]
-        streams = dict.fromkeys(["stdin", "stdout", "stderr"], self.terminal)
-        self.program = subprocess.Popen(command, preexec_fn=take_foreground, **streams)
-
-    def wait_for(self, *expected):
-        shown = b""
-        while not all(part in shown for part in expected):
-            assert select.select([self.keyboard], [], [], 30)[0], shown
-            shown += os.read(self.keyboard, 65536)
+    def __init__(self, terminal, program, cords):
+        self.terminal, self.program, self.cords = terminal, program, cords
+        self.is_replaced, self.is_stopped = False, False
 
     def press(self, keys, seconds=30):
         """Returns whether the program read the keys in that time."""
-        os.write(self.keyboard, keys)
+        self.terminal.type(keys)
         deadline = time.monotonic() + seconds
         while time.monotonic() < deadline:
             time.sleep(0.05)
-            if not select.select([self.terminal], [], [], 0)[0]:
+            if not select.select([self.terminal.device], [], [], 0)[0]:
                 return True
         return False
 
-    def add_cord(self, then=b""):
-        assert self.press(b"p" + then)
+    def add_cord(self, then=""):
+        assert self.press("p" + then)
         self.cords += 1
 
     def add_and_quit(self):
-        self.add_cord(then=b"q")
+        self.add_cord(then="q")
 
     def add_and_interrupt(self):
-        self.add_cord(then=b"\x03")
+        self.add_cord(then=CTRL_C)
 
     def add_and_ask_to_suspend(self):
-        self.add_cord(then=b"\x1a")
+        self.add_cord(then=CTRL_Z)
 
     def ask_to_suspend(self):
-        assert self.press(b"\x1a")
+        assert self.press(CTRL_Z)
 
     def suspend(self):
         """The shell has to get its screen and its settings back before the program stops."""
         self.add_and_ask_to_suspend()
         self.wait_for_stop()
-        self.wait_for(b"\x1b[?1049l")
-        assert termios.tcgetattr(self.terminal)[3] & termios.ICANON
+        self.terminal.wait_for(LEAVE_FULL_SCREEN)
+        assert termios.tcgetattr(self.terminal.device)[3] & termios.ICANON
 
     def stop_from_outside(self):
         self.program.send_signal(signal.SIGSTOP)
@@ -97,28 +84,28 @@ class Desk:
         self.is_stopped = False
 
     def redraw(self):
-        self.wait_for(b"\x1b[?1049h", b"quit")
+        self.terminal.wait_for(ENTER_FULL_SCREEN, "quit")
 
     def resize(self):
-        fcntl.ioctl(self.terminal, termios.TIOCSWINSZ, struct.pack("4H", 50, 200, 0, 0))
+        self.terminal.resize(columns=200, rows=50)
 
     def lose_file(self):
         with open("k.json", "w") as file:
             file.write("{}")
         self.is_replaced = True
-        assert self.press(b"ppp")
+        assert self.press("ppp")
         self.cords += 3
-        self.wait_for(b"NOT SAVED")
+        self.terminal.wait_for("NOT SAVED")
 
     def stop_output(self):
-        termios.tcflow(self.terminal, termios.TCOOFF)
+        termios.tcflow(self.terminal.device, termios.TCOOFF)
 
     def start_output(self):
-        termios.tcflow(self.terminal, termios.TCOON)
+        termios.tcflow(self.terminal.device, termios.TCOON)
 
     def stop_reading(self):
         """Opens and closes the help until the terminal is full, in the middle of a frame."""
-        while self.press(b"?", seconds=1):
+        while self.press("?", seconds=1):
             pass
 
     def end(self, sent):
@@ -139,14 +126,14 @@ class Desk:
 
 def check(steps, sent):
     os.chdir(tempfile.mkdtemp(dir="."))
-    desk = Desk()
-    try:
-        desk.wait_for(b"quit")
+    write_khipu("k.json", bare_cords(1))
+    terminal = Terminal()
+    with start_as_shell(terminal) as program:
+        terminal.wait_for("quit")
+        desk = Desk(terminal, program, cords=1)
         for step in steps.split():
             getattr(desk, step)()
         desk.end(sent)
-    finally:
-        desk.program.kill()
 
 
 # The terminal stalls before each thing that makes the program write to it.
