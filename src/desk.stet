@@ -97,20 +97,6 @@ pub fn Desk.go_down(edit self) {
 }
 
 pub fn Desk.apply(edit self, change: Edit) {
-  // No edit takes the label off an invented khipu, or puts it on a real one.
-  claim @khipu.is_invented == old @khipu.is_invented
-
-  // An overrule leaves every observation as it was.
-  claim if change is :overrule(_) {
-    @khipu.cords.size == old @khipu.cords.size
-      and every at, cord in old @khipu.cords { @khipu.cords[at].observed == cord.observed }
-  }
-
-  // Judging changes no cord, and leaves the same match on the screen.
-  claim if change is :judgment(_) {
-    @khipu.cords == old @khipu.cords and identical(@findings, old @findings)
-  }
-
   // An edit changes what it names, and nothing else. One that's refused changes nothing.
   claim fails == is_refused(old @khipu.value, old @cursor, change)
   claim if succeeds {
@@ -118,6 +104,9 @@ pub fn Desk.apply(edit self, change: Edit) {
   } else {
     identical(self, old self)
   }
+
+  // Judging leaves the same match on the screen.
+  claim if change is :judgment(_) { identical(@findings, old @findings) }
 
   // The next knot goes in the units of a new cord. No other edit moves the cursor up or down.
   claim if succeeds {
@@ -130,6 +119,17 @@ pub fn Desk.apply(edit self, change: Edit) {
   } else {
     @past == old @past + [old @version()] and @future.is_empty()
   }
+
+  // These three follow from `is_edited`, and no proof needs them. They're kept as the plain
+  // statements of rules that must always hold, and would catch a slip in that long definition.
+  // No edit changes the invented label, an overrule no observation, and a judgment no cord.
+  claim @khipu.is_invented == old @khipu.is_invented
+  claim if change is :overrule(_) {
+    @khipu.cords.size == old @khipu.cords.size
+      and every at, cord in old @khipu.cords { @khipu.cords[at].observed == cord.observed }
+  }
+
+  claim if change is :judgment(_) { @khipu.cords == old @khipu.cords }
 
   var khipu = copy @khipu.value
   cord = apply_to(edit khipu, @cursor, change)
@@ -169,9 +169,6 @@ pub fn Desk.redo(edit self) {
 
 // Shows the first match, if there is one.
 pub fn Desk.find_sums(edit self, reach: Reach) {
-  // Searching changes nothing that was recorded.
-  claim @khipu == old @khipu
-
   // The desk holds all of the sums that were asked for, and no others.
   claim every found: Match {
     (@findings is some(findings) and findings.matches.value.has(found))

@@ -74,19 +74,22 @@ pub spec fn is_on(found: Match, cords: SumCords) -> Bool {
     }
 }
 
-// None of the cords that hang beside the match's own, from one end of its run to the other, is
-// broken or unreadable.
-pub spec fn passes_no_damage(found: Match, khipu: Khipu) -> Bool {
-  every at in found.row.cords[found.sum.first]..=found.row.cords[found.sum.last] {
-    if are_neighbors(khipu, found.row.cords[found.sum.cord], at) {
-      not khipu.cords[at].observed.is_broken and not khipu.cords[at].observed.is_unreadable
-    }
+// No cord is broken or unreadable that is the match's total, or that hangs beside it from one end
+// of its run to the other.
+spec fn rests_on_no_damage(found: Match, khipu: Khipu) -> Bool {
+  (cords, sum) = (found.row.cords, found.sum)
+  is_undamaged(khipu, cords[sum.cord]) and every at in cords[sum.first]..=cords[sum.last] {
+    if are_neighbors(khipu, cords[sum.cord], at) { is_undamaged(khipu, at) }
   }
+}
+
+spec fn is_undamaged(khipu: Khipu, at: Int) -> Bool {
+  not khipu.cords[at].observed.is_broken and not khipu.cords[at].observed.is_unreadable
 }
 
 proof fn skips_none(found: Match, khipu: Khipu) {
   require is_sound(found, khipu)
-  claim passes_no_damage(found, khipu)
+  claim rests_on_no_damage(found, khipu)
 }
 
 // Returns the matches from left to right.
@@ -98,17 +101,9 @@ pub fn find(khipu: Khipu, reach: Reach) -> List<Match> {
     if is_wanted(wanted, khipu, reach) { result.has(wanted) }
   }
 
-  // No damaged cord is a match's total, or is anywhere in its run.
-  claim every found in result {
-    every at, cord in found.row.cords {
-      if at == found.sum.cord or found.sum.first <= at <= found.sum.last {
-        not khipu.cords[cord].observed.is_broken and not khipu.cords[cord].observed.is_unreadable
-      }
-    }
-  }
-
-  // Nor does a run skip over one.
-  claim every found in result { passes_no_damage(found, khipu) } by { skips_none(found, khipu) }
+  // No damaged cord is a match's total, is in its run, or is skipped over. This follows from the
+  // first claim, and is kept as the plain statement of that rule.
+  claim every found in result { rests_on_no_damage(found, khipu) } by { skips_none(found, khipu) }
 
   var matches = List<Match>()
   all_rows = rows(khipu)
