@@ -1,6 +1,6 @@
 # Khipu Transcription Desk
 
-Record the cords and knots of an Andean khipu on the full terminal, see a proposed base-ten reading of each cord, and find cords that equal the sum of their neighbors.
+A khipu is an Andean record made of knotted cords. This program is for a researcher who has one on the table. You copy its cords and knots into the terminal with single keys, and the program proposes a base-ten value for each cord. It then finds cords that equal the sum of their neighbors, lets you keep or reject each sum, and writes a report.
 
 ```
          P1     P2     P3    P3s1   P3s2  P3s2s1  P3s3    P4
@@ -18,14 +18,42 @@ Record the cords and knots of an Andean khipu on the full terminal, see a propos
 That's part of the invented sample, which is not a real khipu. On a taller terminal, each knot is drawn.
 
 ## Running it
-Build it with `stet release`. It's laid out for 80 by 24 or more, with Unicode. On a terminal of only 16 colors, every cord can be seen, but two colors may look alike: black is drawn like gray, and light and medium brown like red. The panel always names the color of the cord at the cursor.
+Build it with `stet release`, and then start it in one of these ways:
 
-    out/main --sample    # explore the invented sample, and press f
-    out/main mine.json   # open mine.json, or start it
+    out/main mine.json   # open mine.json, or start it if there's no such file
+    out/main             # do the same with khipu.json
+    out/main --sample    # explore the invented sample, and press f to see its sums
 
-To record 205 on a new pendant, press `p`, then `l` `5` for a long knot of five turns, then ↑ ↑ and `s` `s` for two single knots in the hundreds. `?` lists every key and mark.
+## An example
+This records three pendants, keeps the sum that they make, and reports it. Run `out/main example.json`, where there's no such file yet. You'll see a bare main cord.
 
-After `l`, the keys `2` to `9` tie that many turns at once. `1` opens a field with the 1 already typed, so `l` `1` `2` Enter ties twelve. For twenty or more, press `t` first, and then type the number and Enter. One turn is refused.
+1. Press `p` to hang a pendant. The cursor starts on its units, at the bottom. Press `l` `5` for a long knot of five turns, ↑ ↑ to reach the hundreds, and `s` `s` for two single knots. The cord reads 205.
+2. Press `p` `l` `3` ↑ ↑ `s` for a second pendant, which reads 103.
+3. Press `p` `l` `2` ↑ ↑ `s` for a third, which reads 102.
+4. Press `f` to find sums. The screen shows "Possible sum 1 of 1", which is P1 = P2 + P3.
+5. Press `k` to keep it, `w` to write the report, and `q` to quit.
+
+Your khipu is now in `example.json`, and `khipu-report-1.txt` says:
+
+```
+Untitled khipu
+
+3 cords, from left to right
+Cord  Color               Value  Marks
+P1    color not recorded  205
+P2    color not recorded  103
+P3    color not recorded  102
+
+Kept sums, which are only possibilities, since coincidences happen
+P1 = P2 + P3
+  205 = 103 + 102
+
+Searching anywhere in each row, 1 sum found: 1 kept, 0 rejected and 0 unjudged.
+Verdicts on sums that no longer stand: 0 lapsed.
+```
+
+## The keys
+These are the main ones. Press `?` in the program to see every key and mark.
 
 | To | Press |
 |-|-|
@@ -43,35 +71,35 @@ After `l`, the keys `2` to `9` tie that many turns at once. `1` opens a field wi
 | List the judged sums, or write a report | `K`, `w` |
 | Undo, redo, quit | `u`, `U`, `q` |
 
-A *row* is the cords that hang from one cord. Each match is only a possibility, since coincidences happen.
+A *pendant* hangs from the main cord, and a *subsidiary* from another cord. The cords that hang from one cord are *neighbors*, and together they make a *row*. A sum that a search finds is a *match*. Each is only a possibility, since coincidences happen.
+
+After `l`, the keys `2` to `9` tie that many turns at once. `1` opens a field with the 1 already typed, so `l` `1` `2` Enter ties twelve. For twenty or more, press `t` first, and then type the number and Enter. One turn is refused.
 
 ## Verdicts and the report
-A verdict belongs to the very cords of its sum, and follows them when they're moved or their labels change. It *stands* while `F` would find the sum on exactly those cords, even if you've changed their order. Otherwise it has *lapsed*, and `K` says why. It keeps its comment, and can stand again. In the list, ↑ ↓ choose a sum, `z` forgets it, and PgUp and PgDn scroll.
+Keeping or rejecting a sum gives it a *verdict*. A verdict belongs to the very cords of its sum, and follows them when they're moved or their labels change. It *stands* while `F` would find the sum on exactly those cords, even if you've changed their order. Otherwise it has *lapsed*, and `K` says why. It keeps its comment, and can stand again. In the list, ↑ ↓ choose a sum, `z` forgets it, and PgUp and PgDn scroll.
 
 `w` writes `khipu-report-N.txt` in the working folder, and never replaces a file. It has every cord, the kept sums that stand, and how many sums were found, kept and rejected, so that a reader can weigh coincidence. Cords and sums carry the same warnings there as on the screen.
 
 ## The file
-Each change is saved within a moment. If that fails, or another program replaces what you saved while the desk is open, the screen says so within a few seconds. On quitting, your work then goes to `rescued-khipu-N.json` in the working folder, or is printed if that fails too. SIGTERM and SIGHUP save or rescue it in the same way, even if the terminal has stopped taking output, though the program may then take ten seconds to end. The one gap is a terminal that stalls in the very instant that Ctrl-Z hands it back to the shell.
+Each change is saved within a moment. If that fails, or another program replaces what you saved while the desk is open, the screen says so within a few seconds. On quitting, your work then goes to a *rescue*, which is `rescued-khipu-N.json` in the working folder, or is printed if that fails too. SIGTERM and SIGHUP save or rescue it in the same way, even if the terminal has stopped taking output.
 
 The file is JSON, like [the sample](src/invented_sample.json). Cords are listed from left to right, each followed by its subsidiaries, and a pendant has `depth` 0. A cord's `observed` has what you saw, with its `clusters` starting from the one farthest from the main cord. Your own reading is kept apart, in `overrule`. Proposals and matches aren't saved.
 
-`verdicts` is a list apart from the cords, earliest judged first. Each names its `total` and its `run` by their places in `cords`, counting from 0, with `null` for a cord that was removed. So if you add, remove or reorder cords in another editor, correct those numbers too. An older file opens with no verdicts, but once it's been saved again, an older version of the program refuses it.
+`verdicts` is a list apart from the cords, earliest judged first. Each names its `total` and its `run` by their places in `cords`, counting from 0, with `null` for a cord that was removed. A file from before there were verdicts opens with none.
 
 ## What's proved
-These hold for every khipu. It isn't proved that the program never crashes or hangs.
-
-Two jobs are only tested throughout: that each key asks for the right thing, with the text that you typed, and that the screen and the report show the results correctly, with the right labels.
+`stet prove` shows that these hold for every khipu. They're about what the program works out. Whether each key asks for the right thing, and whether the results are shown correctly, is only tested, as the next section says.
 
 **Reading**
-- The proposal is the base-ten reading of the clusters, at any length, with units farthest from the main cord and an empty position as zero. There's none just when the cord is broken or unreadable, or a position comes to more than nine.
+- The proposal is the base-ten reading of the clusters, at any length, with units farthest from the main cord and an empty position as zero. There's no proposal just when the cord is broken or unreadable, or a position comes to more than nine.
 - An overrule replaces the proposal, but a broken or unreadable cord is always unknown.
-- A cord counts as doubted just when it or one of its positions is. Calling knots unusual is only tested.
+- Every unknown value has a reason to give, unless you overruled it as unknown yourself.
+- A cord counts as doubted just when it or one of its positions is.
 
 **Sums**
 - A match is one cord, its *total*, and a *run* of that cord's neighbors, in order, with none skipped. None of them is unknown.
-- The run's current values add up exactly to the total. It has at least two cords, begins and ends above zero, and never counts the total itself.
+- The run's current values add up exactly to the total. No sum is trivial: its run has at least two cords, begins and ends above zero, and never counts the total itself.
 - A search finds every such sum in every row, or just those beside their cords if that was asked for. The matches that you step through are always true of the khipu as it is now.
-- Listing each match once, from left to right, and calling it a possibility are only tested.
 
 **Editing**
 - Each edit makes the change that it names, and no other, on that cord or any other. So a color leaves the note, untying leaves the doubt, new knots leave the overrule, and an overrule leaves all that was observed.
@@ -85,28 +113,62 @@ Two jobs are only tested throughout: that each key asks for the right thing, wit
 **Verdicts**
 - Adding, removing or moving cords leaves each verdict, with its comment, on the same cords. It may still lapse. A removed cord's part in it never passes to another, and no other edit of a cord touches a verdict.
 - Keeping or rejecting puts the verdict on the cords of the match that's shown, and leaves its comment. No sum has two verdicts. Judging, commenting and forgetting change no cord and no other verdict, and are undone like any edit.
-- An undo or a redo that gives or takes a verdict, or changes its decision or its comment, leaves a notice. What the notice says is only tested, and so is that other edits leave none.
+- An undo or a redo that gives or takes a verdict, or changes its decision or its comment, leaves a notice.
 - A verdict counts as standing just when `F` would find a sum on exactly its cords, so that sum is exact now and has no unknown cord. Every other verdict counts as lapsed, for the first reason that applies.
 - Writing a report changes nothing on the desk, and only ever writes under a name that's free.
-- That the report gives just the kept sums that stand, and counts them all correctly, is only tested. So are the order of the list, the report's number, which verdict a match shows, which one `m` and `z` act on, and where `o` goes.
 
 **Saving**
 - Turning a khipu into JSON and back gives exactly the same khipu, with its verdicts.
 - No file is replaced without being read first, and a rescue replaces none. A change counts as saved only once its own file has been written.
 - After your first change, no save succeeds without writing the file or checking that it still holds your work.
-- That the file then holds your khipu, and that opening it brings that khipu back, are only tested. So are noticing and sparing another program's work, saving soon and on quitting, rescuing your work when a save fails, and the word "saved" on the screen.
 
 **The sample**
-- No edit, undo or redo changes whether a khipu is marked as invented, and every screen of such a khipu asks for its label to be drawn. That the sample is so marked, that the label can be read, and that a report has it too are only tested.
+- No edit, undo or redo changes whether a khipu is marked as invented, and every screen of such a khipu asks for its label to be drawn.
 
 ## What's only tested
-Besides the jobs named above:
-- The sums, badges and values on the screen are compared with a plain search, on generated khipus with damage, doubts and overrules.
-- The list and the report are compared with a model that knows each cord by name, through random verdicts, edits, moves and undos. So are the labels after a move, and what undo and redo say.
-- The report's warnings are compared with the screen's, on generated cords.
-- The keys, the picture and the wording are tested, with generated input too. Each offered color is tried on a terminal of 16 colors.
-- Writing the file is tested with a failing disk, crashes, two desks at once and another program's generated changes.
-- The built program is run on 2,000 pendants with 500 verdicts, where a search or a report takes 0.2 to 0.5 s, and a move about 4 ms. It's also ended abruptly, sent signals while its terminal is stalled, and given files through symbolic links.
+`stet test --scripts` tries these on chosen and generated cases. None of them is proved.
+
+**Keys and the screen**
+- Each key asks for the right thing, with the text that you typed. That includes which verdict `m` and `z` act on, and where `o` goes.
+- The screen shows the results correctly, with the right labels. Its sums, badges and values are compared with a plain search, on generated khipus with damage, doubts and overrules.
+- Each match is listed once, from left to right, with its own verdict, and is called a possibility.
+- Unconventional knots are called unusual, and an unknown value is given the right reason.
+- The picture and the wording are right, and each offered color can be seen on a terminal of 16 colors.
+- The sample is marked as invented, its label can be read, and its report has the label too.
+
+**Verdicts and the report**
+- The list of judged sums is in the right order. The report gives just the kept sums that stand, and counts all the sums correctly. Both are compared with a model that knows each cord by name, through random verdicts, edits, moves and undos, and so are the labels after a move.
+- The notice after an undo or a redo says the right thing, and other edits leave none about verdicts.
+- The report has the same warnings as the screen, and its name has the lowest free number.
+
+**Saving**
+- The file holds your khipu after a save, and opening it brings that khipu back.
+- Work is saved soon and on quitting, it's rescued when a save fails, and the word "saved" on the screen is true.
+- Another program's work is noticed and spared.
+- These are tried with a failing disk, crashes, two desks at once and another program's generated changes. The built program is also ended abruptly, sent signals while its terminal is stalled, and given files through symbolic links.
+
+**Size**
+- The built program is run on 2,000 pendants with 500 verdicts, where a search or a report takes under half a second, and a move about 4 ms.
 
 ## What's checked as it runs
-A file's structure is checked each time that it's opened, including that its verdicts name cords that it has, and that no sum has two. Each save compares the file with what this desk last read or wrote, and stops if they differ. After your first change, they're also compared every two seconds and on quitting. That can't see a write by another kind of program in the instant before the new file takes its place.
+A file's structure is checked each time that it's opened. It's refused if a verdict names a cord that it lacks, or a sum has two. Each save compares the file with what this desk last read or wrote, and stops if they differ. After your first change, they're also compared every two seconds and on quitting.
+
+## Limits
+**The terminal**
+- The screen is laid out for 80 by 24 or more, with Unicode.
+- With only 16 colors, every cord can be seen, but two colors may look alike: black is drawn like gray, and light and medium brown like red. The panel always names the color of the cord at the cursor.
+- With 256 colors, the black swatch is hard to see on a black terminal.
+- An arrow key whose bytes arrive 0.1 s apart is read as letters, so ↑ can add a cord and ← can toggle a doubt.
+- In a field, Alt-Backspace erases a word only where Backspace sends byte 127.
+- If the terminal has stopped taking output, the program may take ten seconds to end after a signal. If it stalls in the very instant that Ctrl-Z hands it back to the shell, a signal can lose work that wasn't yet saved.
+
+**Files**
+- A desk that has changed nothing doesn't notice another desk's changes. It still says "saved", and reports the khipu as it opened it.
+- A save can't see a write by another kind of program in the instant before the new file takes its place.
+- A rescue gets the usual permissions, even if its file was private, and nothing tells of it if the terminal has closed.
+- If you add, remove or reorder cords in another editor, you have to correct the numbers in `verdicts` too.
+- Once a file from before there were verdicts has been saved again, an older version of the program refuses it.
+
+**The program**
+- Undo can take gigabytes after thousands of moves, with hundreds of judged sums of hundreds of terms each.
+- It isn't proved that the program never crashes or hangs.

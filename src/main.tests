@@ -431,6 +431,36 @@ test "an older file has no verdicts, and reporting leaves it as it was" with sce
 
 // ---- Writing a report ----
 
+test "README's example runs as shown" with scenarios {
+  scenarios.run(main, autostart: false, () => {
+    desk = start("example.json")
+    press(desk, "", "A bare main cord")
+    press(desk, "pl5{up}{up}ss", "Proposed value 205")
+    press(desk, "pl3{up}{up}s", "Proposed value 103")
+    press(desk, "pl2{up}{up}s", "Proposed value 102")
+    press(desk, "f", "Possible sum 1 of 1")
+    desk.type_text("kw")
+    expect quit(desk) == 0 and read_file("example.json") is not none
+    expect read_file("khipu-report-1.txt") == """
+      Untitled khipu
+
+      3 cords, from left to right
+      Cord  Color               Value  Marks
+      P1    color not recorded  205
+      P2    color not recorded  103
+      P3    color not recorded  102
+
+      Kept sums, which are only possibilities, since coincidences happen
+      P1 = P2 + P3
+        205 = 103 + 102
+
+      Searching anywhere in each row, 1 sum found: 1 kept, 0 rejected and 0 unjudged.
+      Verdicts on sums that no longer stand: 0 lapsed.
+
+      """
+  })
+}
+
 test "a report takes the lowest free name, on each of the three screens" with scenarios {
   scenarios.run(main, autostart: false, () => {
     for number in [1, 3] { write_file("khipu-report-{number}.txt", "mine") }
