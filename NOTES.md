@@ -8,7 +8,7 @@ None.
 2. Every sum that I'm shown as a match, or that's listed or reported as standing, is exact, however large the numbers. It's about the khipu as it is now, and rests on no unknown cord.
 3. I'm shown no trivial sum, and the rest are called possibilities.
 4. The proposed reading is base ten, with units farthest from the main cord and an empty position as zero.
-5. Reading, overruling, searching, judging and reporting never change what I recorded, and the last two change no overrule either.
+5. Reading, overruling and searching never change what I recorded, and judging and reporting change no cord.
 6. Every knot, doubt and note comes back as I entered it, and an edit changes only what it names.
 7. A save never destroys a file that I didn't mean it to, and a report replaces no file.
 8. The sample is always labeled as invented.
@@ -29,13 +29,14 @@ These are the ones that neither SPEC.md nor README.md gives.
 
 ### Sums and verdicts
 - A run may pass over cords of zero. It's beside its cord if it's around it, or on its left or right with only zeros between them.
+- A search that finds nothing goes back to transcribing.
 - A verdict belongs to a sum's total and to every cord of its run, zeros included, whichever search found it. So it lapses if another cord comes into the run, or one of its zeros is moved to an end. Only undo brings back a removed cord.
 - A verdict lapses for the first reason that applies: "a cord was removed", "a cord is unknown" (one of its own), "no longer a sum".
 - `k` and `j` replace each other, and repeating a verdict is no change to undo. `m` and `z` are refused on a sum with no verdict.
 - `o` looks only among the matches of the search that's open, and stays put if the one that's shown is the last to judge.
 - A match shows three rows of its comment. Enter, `K` and the report show all of it.
 - `K` lists the standing sums in `F`'s order, and then the lapsed ones, earliest judged first and without values. A sum keeps its place in that order when its verdict or comment changes, and goes last if it's forgotten and judged again. A run is listed from left to right as it hangs now, and "removed" keeps its place in it.
-- The list opens with the first sum chosen, and scrolling takes the choice along. `f`, `F`, `w` and `q` work there too, and Esc goes back to the match if one was shown.
+- The list opens with the first sum chosen, and scrolling takes the choice along. `f`, `F`, `w` and `q` work there too, and Esc goes back to the match if one was shown. `z` forgets the chosen sum without a notice, and `u` doesn't work there.
 
 ### Undo and keys
 - Undo goes back to the start of the session, and isn't saved. Nor is text that hasn't been accepted with Enter.
@@ -53,5 +54,5 @@ These are the ones that neither SPEC.md nor README.md gives.
 - A file that's damaged, or has a field that this version doesn't know, is refused and left alone.
 - A symbolic link to the file or its folder is followed, and stays a link.
 - `--sample` reopens a sample that was changed, and refuses a file that holds a khipu which isn't invented.
-- While the terminal takes no output, no more keys are read, and the last change isn't saved until it takes some again or a signal comes.
+- While the terminal takes no output, no more keys are read, and the last change isn't saved until it takes some again or a signal comes. A change made just before Ctrl-Z likewise waits until the program resumes.
 - The exit code is 0 after `q`, 130 after Ctrl-C, 2 for a wrong option, and 1 if the file can't be opened or saved or there's no terminal.
